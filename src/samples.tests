@@ -1,0 +1,9 @@
+// Values that several modules' tests start from.
+import time { Date }
+import ./calendar { Calendar, MonthCount }
+
+pub fn date(text: Str) -> Date { Date.parse(text) else panic("a test's date is valid") }
+
+pub fn calendar_from(start: Str, months: MonthCount) -> Calendar {
+  Calendar.covering(date(start), months) else panic("a test's calendar ends before the year 9999")
+}
