@@ -7,3 +7,5 @@ pub fn date(text: Str) -> Date { Date.parse(text) else panic("a test's date is v
 pub fn calendar_from(start: Str, months: MonthCount) -> Calendar {
   Calendar.covering(date(start), months) else panic("a test's calendar ends before the year 9999")
 }
+
+pub const example_text: Str = embed "../example.jsonc"

@@ -1,0 +1,53 @@
+import ./samples { example_text }
+
+// What's wrong with the example once `from` is replaced by `to`.
+fn complaint(from: Str, to: Str) -> Text {
+  _ = parse(example_text.replace(from, to)) catch e { return e.message }
+  "accepted"
+}
+
+test "the example is read, to the cent" {
+  plan = parse(example_text)
+  expect plan.invoices[3].total == 2380.8
+  expect plan.contracts[1].price == :fixed(15_000)
+  expect plan.client("Idu OÜ").never_paid == 1
+}
+
+test complaint {
+  `"2026-041"`, `"2026-038"`               => `invoice "2026-038" is listed twice`
+  `"2026-041"`, `"2026-038 "`              => `invoice "2026-038 " is listed twice`
+  `"name": "Tamm AS"`, `"name": "kask oü"` => `client "kask oü" is listed twice`
+  `"Prototype"`, `"Support"`               => `contract "Support" is listed twice`
+}
+
+test "a client has to be listed" {
+  expect complaint(`"name": "Idu OÜ"`, `"name": "Idu"`)
+    == `invoice "2026-031": "Idu OÜ" isn't among the clients`
+  expect complaint(`"name": "Koivu Oy"`, `"name": "Koivu"`)
+    == `contract "Data migration": "Koivu Oy" isn't among the clients`
+}
+
+test "a mistake is refused with its line and its reason" {
+  expect complaint(`never_paid"`, `never_payed"`)
+    == `"clients[3]": line 51: never_payed isn't allowed here. Did you mean never_paid?`
+  expect complaint(`"months": 12,`, `"months": 12`)
+    == "must be JSON, but has a syntax error at line 5, column 3"
+  expect complaint(`"months": 12,`, "") == `line 2: "months": is needed`
+  expect complaint("2027-01-11", "9999-12-01") == "line 2: the forecast must end by the year 9999"
+  expect complaint(`"test_step": 100`, `"test_step": 0`)
+    == `line 10: "pay": test_step must be above 0`
+  expect complaint(`"test_step": 100`, `"test_step": 0.01`)
+    == `line 10: "pay": test_step must reach test_up_to in 10,000 steps`
+  expect complaint("2027-02-24", "2027-02-30")
+    == `line 37: "work.days_off[0].from": must be a date, such as 2026-01-02`
+  expect complaint("[0, 2, 7, 15]", "[]")
+    == `line 50: "clients[2]": past_delays is empty, so give a guess for a new client`
+  expect complaint("930.00", "930.001")
+    == `line 56: "invoices[0].total": must have at most 2 digits after the point`
+  expect complaint("930.00", "-1") == `line 56: "invoices[0].total": must be 0 to 1000000000`
+  expect complaint(`"per_day": 480`, `"fixed": 480`)
+    == `line 66: "contracts[0]": until is only for work that's priced per day`
+  expect complaint(`"most_days": 20`, `"most_days": 2`)
+    == `line 86: "contracts[3]": most_days is less than days`
+  expect complaint("Desk", `\u001b`) == `line 101: "bills[0].name": can't have control characters`
+}
