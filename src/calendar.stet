@@ -43,3 +43,8 @@ pub fn Calendar.day_in_month_after(self, month: Month, day_of_month: DayOfMonth)
   first_of_next = try @dates.get(month.last_day + 1)
   @day_of(first_of_next.with_day(day_of_month))
 }
+
+// Scales a monthly limit to the part of the month that's covered, rounding down.
+pub fn Month.share_of(self, days_per_month: Int) -> Int {
+  days_per_month * (@last_day - @first_day + 1) / time.days_in_month(@name.year, @name.month)
+}

@@ -1,6 +1,8 @@
 // Values that several modules' tests start from.
 import time { Date }
 import ./calendar { Calendar, MonthCount }
+import ./plan { Plan }
+import ./plan_file
 
 pub fn date(text: Str) -> Date { Date.parse(text) else panic("a test's date is valid") }
 
@@ -9,3 +11,5 @@ pub fn calendar_from(start: Str, months: MonthCount) -> Calendar {
 }
 
 pub const example_text: Str = embed "../example.jsonc"
+
+pub fn example_plan() -> Plan { plan_file.parse(example_text) }

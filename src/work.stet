@@ -1,0 +1,149 @@
+// Winning contracts, and sharing the owner's working days among them.
+import random { Rng }
+import time { Date }
+import ./calendar { Calendar, Day, Month }
+import ./plan { Availability, Contract, DaysPerMonth, Price, Weekday, WorkDays }
+
+// A contract that was won in one run, with its start and its size settled.
+pub data Job {
+  contract: Int,  // This is its position in the plan.
+  price: Price,
+  first_day: Day,
+  last_day: Day?,
+  days: WorkDays,
+  days_per_month: DaysPerMonth?,
+}
+
+pub fn win_jobs(contracts: [Contract], calendar: Calendar, edit rng: Rng) -> List<Job> {
+  var jobs = List<Job>()
+  for position, contract in contracts {
+    if rng.below(10_000) >= contract.chance_percent.units { continue }
+    earliest = max(calendar.day_of(contract.start), 0)
+    latest = max(calendar.day_of(contract.latest_start else contract.start), 0)
+    jobs.push(Job {
+      contract: position,
+      price: contract.price,
+      first_day: rng.between(earliest, latest),
+      last_day: contract.until.map(date => calendar.day_of(date)),
+      days: rng.between(contract.days, contract.most_days else contract.days),
+      days_per_month: contract.days_per_month,
+    })
+  }
+
+  jobs
+}
+
+pub fn is_working_day(work: Availability, date: Date) -> Bool {
+  work.weekdays.has(Weekday.all[date.weekday() - 1])
+    and not work.days_off.any(off => off.from <= date <= (off.to else off.from))
+}
+
+// For each day, the position of the job that it's sold to. There's no room for a second.
+pub type Diary = List<Int?>
+
+pub spec fn days_sold(diary: [Int?], job: Int) -> Int { diary.count(sold => sold == job) }
+
+pub spec fn may_sell(day: Day, job: Int, jobs: [Job], working_days: [Bool]) -> Bool {
+  0 <= day < working_days.size
+    and working_days[day]
+    and 0 <= job < jobs.size
+    and jobs[job].first_day <= day <= (jobs[job].last_day else day)
+}
+
+// Sells each working day to the first job that wants it, until the month's limit is reached.
+pub fn schedule(
+  jobs: [Job],
+  working_days: [Bool],
+  months: [Month],
+  days_per_month: DaysPerMonth,
+) -> Diary {
+  claim every day, sold in result {
+    if sold is some(job) { may_sell(day, job, jobs, working_days) }
+  }
+
+  claim every position, job in jobs { days_sold(result, position) <= job.days }
+
+  var diary: Diary = [], days_done = List.filled(jobs.size, 0)
+  for month in months {
+    invariant days_done.size == jobs.size
+    invariant every day, sold in diary {
+      if sold is some(job) { may_sell(day, job, jobs, working_days) }
+    }
+
+    invariant every at, job in jobs {
+      days_sold(diary, at) == days_done[at] and days_done[at] <= job.days
+    }
+
+    if month.first_day != diary.size { panic("a calendar's months follow one another") }
+    diary.append(
+      schedule_month(jobs, working_days, month, month.share_of(days_per_month), edit days_done)
+    )
+  }
+
+  diary
+}
+
+fn schedule_month(
+  jobs: [Job],
+  working_days: [Bool],
+  month: Month,
+  limit: Size,
+  edit days_done: [Int],
+) -> List<Int?> {
+  require days_done.size == jobs.size
+  proved require every at, job in jobs { days_done[at] <= job.days }
+  claim result.count(sold => sold is not none) <= limit
+  claim every offset, sold in result {
+    if sold is some(job) { may_sell(month.first_day + offset, job, jobs, working_days) }
+  }
+
+  claim every at, job in jobs {
+    days_done[at] == (old days_done)[at] + days_sold(result, at) and days_done[at] <= job.days
+  }
+
+  var page = List<Int?>(), days_this_month = List.filled(jobs.size, 0), total = 0
+  for day in month.first_day..month.last_day + 1 {
+    invariant page.size == day - month.first_day
+    invariant total == page.count(sold => sold is not none) and total <= limit
+    invariant every offset, sold in page {
+      if sold is some(job) { may_sell(month.first_day + offset, job, jobs, working_days) }
+    }
+
+    invariant every at, job in jobs {
+      days_done[at] == (old days_done)[at] + days_sold(page, at) and days_done[at] <= job.days
+    }
+
+    buyer: Int? = if working_days[day] and total < limit {
+      first_buyer(jobs, day, month, days_done, days_this_month)
+    } else {
+      none
+    }
+
+    if buyer is some(job) {
+      days_done[job] += 1
+      days_this_month[job] += 1
+      total += 1
+    }
+
+    page.push(buyer)
+  }
+
+  page
+}
+
+fn first_buyer(
+  jobs: [Job],
+  day: Day,
+  month: Month,
+  days_done: [Int],
+  days_this_month: [Int],
+) -> Int? {
+  for at, job in jobs {
+    is_under_way = job.first_day <= day <= (job.last_day else day) and days_done[at] < job.days
+    if not is_under_way { continue }
+    if job.days_per_month is some(most) and days_this_month[at] >= month.share_of(most) { continue }
+    return at
+  }
+
+  none
+}
