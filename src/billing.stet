@@ -1,0 +1,84 @@
+// Turns the days in a diary into what clients are charged for them.
+import ./calendar { Day, Month }
+import ./money { Amount, Euros }
+import ./work { Job, days_sold }
+
+// Covers a job's days from `since` through `issued`, and is sent that evening. `net` has no VAT.
+pub data Charge { since: Day, issued: Day, days: Int, net: Euros }
+
+pub spec fn is_for_work_done(charge: Charge, position: Int, diary: [Int?]) -> Bool {
+  0 <= charge.since <= charge.issued < diary.size
+    and charge.days == days_sold(diary[charge.since..=charge.issued], position)
+}
+
+// No day is on two charges.
+pub spec fn are_apart(charges: [Charge]) -> Bool {
+  every later in 0..charges.size {
+    every earlier in 0..later { charges[earlier].issued < charges[later].since }
+  }
+}
+
+// `position` is the number that stands for the job in the diary.
+pub fn charges_for(job: Job, position: Int, diary: [Int?], months: [Month]) -> List<Charge> {
+  claim every charge in result { is_for_work_done(charge, position, diary) }
+  claim are_apart(result)
+  claim every charge in result {
+    match job.price {
+      :per_day(rate) => charge.net == rate * charge.days
+      :fixed(price) => charge.net == price and charge.days == job.days and result.size == 1
+    }
+  }
+
+  match job.price {
+    :per_day(rate) => monthly_charges(rate, position, diary, months)
+    :fixed(price) => {
+      issued = finishing_day(job, position, diary) else return []
+      [Charge { since: 0, issued, days: job.days, net: price }]
+    }
+  }
+}
+
+fn monthly_charges(rate: Amount, position: Int, diary: [Int?], months: [Month]) -> List<Charge> {
+  claim every charge in result {
+    is_for_work_done(charge, position, diary) and charge.net == rate * charge.days
+  }
+
+  claim are_apart(result)
+
+  var charges = List<Charge>(), since = 0
+  for month in months {
+    invariant every charge in charges {
+      is_for_work_done(charge, position, diary) and charge.net == rate * charge.days
+    }
+
+    invariant every charge in charges { charge.issued < since }
+    invariant are_apart(charges)
+
+    days = diary[since..month.last_day + 1].count(sold => sold == position)
+    if days > 0 {
+      charges.push(Charge { since, issued: month.last_day, days, net: rate * days })
+    }
+
+    since = month.last_day + 1
+  }
+
+  charges
+}
+
+fn finishing_day(job: Job, position: Int, diary: [Int?]) -> Day? {
+  claim if result is some(day) {
+    0 <= day < diary.size and days_sold(diary[..=day], position) == job.days
+  } else {
+    days_sold(diary, position) < job.days
+  }
+
+  var done = 0
+  for day, sold in diary {
+    invariant done == days_sold(diary[..day], position) and done < job.days
+
+    if sold == position { done += 1 }
+    if done == job.days { return day }
+  }
+
+  none
+}
