@@ -1,0 +1,142 @@
+// The invoices of one run, and the money that they bring in.
+import random { Rng }
+import ./billing { Charge, charges_for, is_for_work_done }
+import ./calendar { Calendar, Day }
+import ./lateness { draw_payment_day }
+import ./ledger { Entry }
+import ./money { Euros, percent_of }
+import ./plan { Client, OpenInvoice, Plan }
+import ./work { Job }
+
+// Each Int is a position: in the plan's open invoices, or in the run's jobs.
+pub type Origin = open(invoice: Int) | work(job: Int, charge: Charge)
+
+// `paid` is none if the client never pays, and may be after the forecast's end.
+pub data Invoice { origin: Origin, total: Euros, due: Day, paid: Day? }
+
+// The plan's open invoices come first, once each.
+pub spec fn lists_open_once(invoices: [Invoice], open: [OpenInvoice]) -> Bool {
+  open.size <= invoices.size and every at, invoice in invoices {
+    if at < open.size {
+      invoice.origin == :open(at) and invoice.total == open[at].total
+    } else {
+      invoice.origin is :work(_, _)
+    }
+  }
+}
+
+pub spec fn bills_only_work_done(invoices: [Invoice], diary: [Int?]) -> Bool {
+  every invoice in invoices {
+    if invoice.origin is :work(job, charge) {
+      is_for_work_done(charge, job, diary) and charge.issued <= (invoice.paid else charge.issued)
+    }
+  }
+}
+
+pub spec fn bills_no_day_twice(invoices: [Invoice]) -> Bool {
+  every later in 0..invoices.size {
+    every earlier in 0..later {
+      if invoices[earlier].origin is :work(job, first)
+          and invoices[later].origin is :work(other, second) {
+        job != other or first.issued < second.since
+      }
+    }
+  }
+}
+
+// Lists the open invoices and those for new work, and draws the day that each is paid.
+pub fn draw_invoices(
+  plan: Plan,
+  calendar: Calendar,
+  jobs: [Job],
+  diary: [Int?],
+  edit rng: Rng,
+) -> List<Invoice> {
+  claim lists_open_once(result, plan.invoices)
+  claim bills_only_work_done(result, diary) and bills_no_day_twice(result)
+
+  var invoices = List<Invoice>()
+  for position, open in plan.invoices {
+    invariant invoices.size == position and lists_open_once(invoices, plan.invoices[..position])
+
+    due = calendar.day_of(open.due)
+    paid = draw_payment_day(plan.client(open.client), due, edit rng)
+    invoices.push(Invoice { origin: :open(position), total: open.total, due, paid })
+  }
+
+  months = calendar.months()
+  for position, job in jobs {
+    invariant lists_open_once(invoices, plan.invoices)
+    invariant bills_only_work_done(invoices, diary) and bills_no_day_twice(invoices)
+    invariant every invoice in invoices {
+      if invoice.origin is :work(done, _) { done < position }
+    }
+
+    client = plan.client(plan.contracts[job.contract].client)
+    charges = charges_for(job, position, diary, months)
+    invoices.append(draw_job_invoices(plan, client, position, charges, edit rng))
+  }
+
+  invoices
+}
+
+fn draw_job_invoices(
+  plan: Plan,
+  client: Client,
+  job: Int,
+  charges: [Charge],
+  edit rng: Rng,
+) -> List<Invoice> {
+  claim result.size == charges.size
+  claim every at, invoice in result {
+    invoice.origin == :work(job, charges[at])
+      and if invoice.paid is some(day) { charges[at].issued <= day }
+  }
+
+  var invoices = List<Invoice>()
+  for charge in charges {
+    vat = percent_of(charge.net, client.vat_percent else plan.vat.percent)
+    due = charge.issued + client.terms_days
+    paid = draw_payment_day(client, due, edit rng)
+    invoices.push(Invoice { origin: :work(job, charge), total: charge.net + vat, due, paid })
+  }
+
+  invoices
+}
+
+pub spec fn times_paid(entries: [Entry], position: Int) -> Int {
+  entries.count(entry => entry.movement is :receipt(invoice, _) and invoice == position)
+}
+
+// An invoice that's paid within the forecast has one receipt, and any other has none.
+pub spec fn pays_each_once(entries: [Entry], invoices: [Invoice], day_count: Int) -> Bool {
+  every position, invoice in invoices {
+    times_paid(entries, position)
+      == if invoice.paid is some(day) and day < day_count { 1 } else { 0 }
+  }
+}
+
+// Money only comes in for an invoice, in full and on its day.
+pub spec fn receipts_match(entries: [Entry], invoices: [Invoice]) -> Bool {
+  every entry in entries {
+    if entry.movement is :receipt(at, amount) {
+      0 <= at < invoices.size and amount == invoices[at].total and invoices[at].paid == entry.day
+    }
+  }
+}
+
+pub fn receipts(invoices: [Invoice], day_count: Int) -> List<Entry> {
+  claim pays_each_once(result, invoices, day_count) and receipts_match(result, invoices)
+
+  var entries = List<Entry>()
+  for position, invoice in invoices {
+    invariant pays_each_once(entries, invoices[..position], day_count)
+    invariant receipts_match(entries, invoices[..position])
+
+    if invoice.paid is some(day) and day < day_count {
+      entries.push(Entry { day, movement: :receipt(position, invoice.total) })
+    }
+  }
+
+  entries
+}
