@@ -13,3 +13,8 @@ pub fn calendar_from(start: Str, months: MonthCount) -> Calendar {
 pub const example_text: Str = embed "../example.jsonc"
 
 pub fn example_plan() -> Plan { plan_file.parse(example_text) }
+
+// A plan that leaves nothing to chance, and is small enough to work out by hand.
+pub const certain_text: Str = embed "../test/certain.jsonc"
+
+pub fn certain_plan() -> Plan { plan_file.parse(certain_text) }
