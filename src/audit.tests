@@ -1,0 +1,180 @@
+// Audits runs of random plans against a slow model, which walks the dates and counts whole cents.
+// It takes only a run's luck as given, and calls none of the program's rules.
+import time { Date }
+import ./invoices { Invoice }
+import ./money { Percent }
+import ./payroll
+import ./plan { Bill, Plan }
+import ./random_plans { days_after, random_plan }
+import ./simulation { Run, Simulation }
+import ./work { Job }
+
+fn model_dates(plan: Plan) -> List<Date> {
+  plan.start.through(days_after(plan.start, 31 * plan.months))
+    .filter(date => months_between(plan.start, date) < plan.months)
+}
+
+fn months_between(a: Date, b: Date) -> Int { 12 * (Int(b.year) - a.year) + b.month - a.month }
+fn month_length(date: Date) -> Int { time.days_in_month(date.year, date.month) }
+fn falls_on(date: Date, day: Int) -> Bool { date.day == min(day, month_length(date)) }
+fn share(cents: Int, rate: Percent) -> Int { (cents * rate.units + 5000) / 10_000 }
+
+fn model_diary(plan: Plan, jobs: [Job]) -> List<Int?> {
+  var diary = List<Int?>()
+  dates = model_dates(plan)
+  for day, date in dates {
+    this_month = copy diary.last_items(date.day - 1)
+    covered = dates.count(other => months_between(other, date) == 0)
+    is_free = plan.work.weekdays.any(weekday => Int(weekday) + 1 == date.weekday())
+      and not plan.work.days_off.any(off => off.from.through(off.to else off.from).has(date))
+      and this_month.count(sold => sold is not none)
+        < plan.work.days_per_month * covered / month_length(date)
+    var buyer: Int? = none
+    for at, job in reverse jobs {
+      wants_it = job.first_day <= day <= (job.last_day else day)
+        and diary.count(sold => sold == at) < job.days
+        and this_month.count(sold => sold == at)
+          < (job.days_per_month else 31) * covered / month_length(date)
+      if is_free and wants_it { buyer = at }
+    }
+
+    diary.push(buyer)
+  }
+
+  diary
+}
+
+data Sale { day: Int, client: Text, net: Int, vat: Int }
+
+fn model_sales(plan: Plan, run: Run) -> List<Sale> {
+  var sales = List<Sale>()
+  for at, job in run.jobs {
+    client = plan.client(plan.contracts[job.contract].client)
+    var unbilled = 0
+    for day, date in model_dates(plan) {
+      if run.diary[day] == at { unbilled += 1 }
+      net = match job.price {
+        :fixed(price) if unbilled == job.days => price.units
+        :per_day(rate) if unbilled > 0 and falls_on(date, 31) => rate.units * unbilled
+        else => continue
+      }
+
+      sales.push(Sale {
+        day,
+        client: client.name,
+        net,
+        vat: share(net, client.vat_percent else plan.vat.percent),
+      })
+
+      unbilled = 0
+    }
+  }
+
+  sales
+}
+
+fn expect_invoice(invoice: Invoice, plan: Plan, client: Str, cents: Int, due: Int) {
+  expect invoice.total.units == cents and invoice.due == due
+  history = plan.client(client)
+  if invoice.paid is some(day) {
+    expect day >= 0 and history.past_delays.any(delay => due + max(delay, 0) == day)
+  } else {
+    expect history.never_paid > 0 or history.past_delays.all(delay => due + max(delay, 0) < 0)
+  }
+}
+
+fn is_due(bill: Bill, date: Date, start: Date) -> Bool {
+  is_running = bill.due <= date <= (bill.until else date)
+  is_its_day = is_running and falls_on(date, bill.due.day)
+  match bill.repeats {
+    :once => is_settled_on(date, bill.due, start)
+    :weekly => is_running and date.weekday() == bill.due.weekday()
+    :monthly => is_its_day
+    :quarterly => is_its_day and months_between(bill.due, date) % 3 == 0
+    :yearly => is_its_day and date.month == bill.due.month
+  }
+}
+
+fn is_settled_on(date: Date, due: Date, start: Date) -> Bool {
+  date == due or (date == start and due < start)
+}
+
+// Each day's lowest and closing balance.
+fn model_balances(plan: Plan, run: Run) -> List<(Int, Int)> {
+  rates = plan.payroll_taxes
+  gross = plan.pay.gross.units
+  insured =
+    gross - share(gross, rates.pension_percent) - share(gross, rates.employee_unemployment_percent)
+  net = insured - share(max(insured - rates.tax_free_per_month.units, 0), rates.income_tax_percent)
+  social_base = if gross == 0 { 0 } else { max(gross, rates.social_tax_minimum_base.units) }
+  cost = gross
+    + share(social_base, rates.social_tax_percent)
+    + share(gross, rates.employer_unemployment_percent)
+
+  sales = model_sales(plan, run)
+  var balances = List<(Int, Int)>(), cash = plan.cash.units
+  var vat_accrued = 0, vat_due = 0, payroll_accrued = 0, payroll_due = 0
+  for day, date in model_dates(plan) {
+    if date.day == 1 {
+      vat_due = max(vat_accrued, 0)
+      vat_accrued -= vat_due
+      payroll_due = replace(edit payroll_accrued, 0)
+    }
+
+    if falls_on(date, plan.vat.due_day) { cash -= vat_due }
+    if falls_on(date, rates.due_day) { cash -= payroll_due }
+    if falls_on(date, plan.pay.day) {
+      cash -= net
+      payroll_accrued = cost - net
+    }
+
+    for tax in plan.taxes_owed.filter(tax => is_settled_on(date, tax.due, plan.start)) {
+      cash -= tax.amount.units
+    }
+
+    for bill in plan.bills.filter(bill => is_due(bill, date, plan.start)) {
+      cash -= bill.total.units
+      vat_accrued -= bill.vat.units
+    }
+
+    vat_accrued += sales.filter(sale => sale.day == day).sum(sale => sale.vat)
+    lowest = cash
+    cash += run.invoices.filter(invoice => invoice.paid == day).sum(invoice => invoice.total.units)
+    balances.push((lowest, cash))
+  }
+
+  balances
+}
+
+test "a run's diary, invoices and balances are the model's" (seed: Int) {
+  plan = random_plan(seed)
+  run = Simulation(plan, seed).play(1)
+  expect run.diary == model_diary(plan, run.jobs)
+
+  sales = model_sales(plan, run)
+  expect run.invoices.size == plan.invoices.size + sales.size
+  for at, open in plan.invoices {
+    expect_invoice(
+      run.invoices[at],
+      plan,
+      open.client,
+      open.total.units,
+      time.days_between(plan.start, open.due),
+    )
+  }
+
+  for at, sale in sales {
+    due = sale.day + plan.client(sale.client).terms_days
+    expect_invoice(
+      run.invoices[plan.invoices.size + at],
+      plan,
+      sale.client,
+      sale.net + sale.vat,
+      due,
+    )
+  }
+
+  pay = payroll.payslip(plan.pay.gross, plan.payroll_taxes)
+  days = run.ledger.daily_balances(pay, run.diary.size)
+  expect days.map(day => (day.lowest.units, day.closing.units)) == model_balances(plan, run)
+}
