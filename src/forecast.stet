@@ -1,0 +1,144 @@
+// Plays many runs, and sums them up as cash ranges, risky days and a trial of each pay.
+import parallel
+import ./calendar { Day }
+import ./ledger { Ledger }
+import ./money { Euros }
+import ./pay_trials { PayTrial, allowed_short_runs, highest_sustainable, pays_to_test }
+import ./payroll { Payslip, payslip }
+import ./simulation { Simulation }
+
+// Two balances are kept for each month of each run, so this is limited for memory's sake.
+pub type RunCount = Int where 1 <= it <= 1_000_000
+
+// The 5th, 50th and 95th percentiles. Each is a balance that some run really had.
+pub data Range { bad: Euros, median: Euros, good: Euros }
+
+pub data MonthOutlook { lowest: Range, closing: Range }
+
+// How many runs are below the floor at some point in a day, and how many for the first time.
+pub data DayRisk { short_runs: Int = 0, newly_short_runs: Int = 0 }
+
+pub data LowPoint { balance: Euros, run: Int, day: Day }
+
+// `months`, `days` and `worst` are for the planned pay.
+pub data Forecast {
+  runs: RunCount,
+  months: List<MonthOutlook>,
+  days: List<DayRisk>,
+  worst: LowPoint,
+  trials: List<PayTrial>,
+  sustainable: PayTrial?,
+}
+
+// The runs that have dipped on or before this day, whether or not they've recovered.
+pub fn Forecast.short_runs_by(self, day: Day) -> Int {
+  @days[..=day].sum(risk => risk.newly_short_runs)
+}
+
+pub fn make_forecast(simulation: Simulation, runs: RunCount) -> Forecast uses nothing {
+  plan = simulation.plan
+  planned = payslip(plan.pay.gross, plan.payroll_taxes)
+  tested = pays_to_test(plan.pay).map(gross => payslip(gross, plan.payroll_taxes))
+  tally = parallel.fold(
+    runs,
+    16,
+    Tally(simulation, tested.size),
+    (edit part, index) => {
+      ledger = simulation.play(index + 1).ledger
+      part.add_balances(simulation, index + 1, ledger, planned)
+      part.add_shortfalls(ledger, tested, plan.floor)
+    },
+    (edit sum, take part) => sum.merge(part),
+  )
+
+  months = parallel.filled_by(simulation.months.size, month => MonthOutlook {
+    lowest: range_of(tally.month_lows[month]),
+    closing: range_of(tally.month_closings[month]),
+  })
+
+  // Another pay moves every run's closing cash by the same amount, so any run will do to find it.
+  any_ledger = simulation.play(1).ledger
+  shift = months[months.size - 1].closing.median - any_ledger.closing(planned)
+  trials = List.filled_by(tested.size, at => PayTrial {
+    gross: tested[at].gross,
+    short_runs: tally.short_runs_by_pay[at],
+    median_closing: any_ledger.closing(tested[at]) + shift,
+  })
+
+  sustainable = highest_sustainable(trials, allowed_short_runs(runs, plan.risk_limit_percent))
+  worst = tally.worst else panic("there's at least one run, of at least one day")
+  Forecast { runs, months, days: tally.days, worst, trials, sustainable }
+}
+
+fn range_of(balances: [Euros]) -> Range {
+  require not balances.is_empty()
+
+  sorted = balances.sorted()
+  Range { bad: percentile(sorted, 5), median: percentile(sorted, 50), good: percentile(sorted, 95) }
+}
+
+// The lowest value that at least this percent of the values are at or below.
+fn percentile(sorted: [Euros], percent: Int) -> Euros {
+  sorted[(sorted.size * percent).ceil_div(100) - 1]
+}
+
+// What's kept of the runs that have been played.
+type Tally {
+  short_runs_by_pay: List<Int>,
+  days: List<DayRisk>,
+  month_lows: List<List<Euros>>,
+  month_closings: List<List<Euros>>,
+  worst: LowPoint? = none,
+}
+
+fn Tally.new(simulation: Simulation, pay_count: Size) -> Tally {
+  Tally {
+    short_runs_by_pay: List.filled(pay_count, 0),
+    days: List.filled(simulation.calendar.day_count(), DayRisk {}),
+    month_lows: List.filled(simulation.months.size, List<Euros>()),
+    month_closings: List.filled(simulation.months.size, List<Euros>()),
+  }
+}
+
+fn Tally.add_shortfalls(edit self, ledger: Ledger, tested: [Payslip], floor: Euros) {
+  for at, pay in tested {
+    if ledger.falls_short(pay, floor) { @short_runs_by_pay[at] += 1 }
+  }
+}
+
+fn Tally.add_balances(edit self, simulation: Simulation, run: Int, ledger: Ledger, pay: Payslip) {
+  balances = ledger.daily_balances(pay, @days.size)
+  var has_dipped = false
+  for day, balance in balances {
+    @note_low(LowPoint { balance: balance.lowest, run, day })
+    if balance.lowest >= simulation.plan.floor { continue }
+    @days[day].short_runs += 1
+    if not has_dipped { @days[day].newly_short_runs += 1 }
+    has_dipped = true
+  }
+
+  for at, month in simulation.months {
+    lowest_day = balances[month.first_day..=month.last_day].min_by(balance => balance.lowest)
+      else panic("a month has at least one day")
+    @month_lows[at].push(lowest_day.lowest)
+    @month_closings[at].push(balances[month.last_day].closing)
+  }
+}
+
+// A tie goes to the earlier run, and then the earlier day.
+fn Tally.note_low(edit self, point: LowPoint) {
+  if @worst is some(worst) and worst.balance <= point.balance { return }
+  @worst = point
+}
+
+fn Tally.merge(edit self, later: Tally) {
+  for at, count in later.short_runs_by_pay { @short_runs_by_pay[at] += count }
+  for day, risk in later.days {
+    @days[day].short_runs += risk.short_runs
+    @days[day].newly_short_runs += risk.newly_short_runs
+  }
+
+  for month, lows in later.month_lows { @month_lows[month].extend(lows) }
+  for month, closings in later.month_closings { @month_closings[month].extend(closings) }
+  if later.worst is some(point) { @note_low(point) }
+}

@@ -1,0 +1,75 @@
+import ./plan { Plan }
+import ./random_plans { random_plan }
+import ./samples { certain_plan }
+
+test "percentiles are by nearest rank" {
+  expect range_of([7]) == Range { bad: 7, median: 7, good: 7 }
+  expect range_of([9, -2]) == Range { bad: -2, median: -2, good: 9 }
+  expect range_of(List.filled_by(100, n => Euros(100 - n)))
+    == Range { bad: 5, median: 50, good: 95 }
+}
+
+test "a run that recovers still counts as short" {
+  forecast = make_forecast(Simulation(Plan { ..certain_plan(), months: 2 }, 1), 3)
+
+  // Cash is 272 from March 20, and 2,752 from the evening of March 24.
+  expect forecast.worst == LowPoint { balance: 272, run: 1, day: 47 }
+  expect forecast.days[46..53].map(risk => risk.short_runs) == [0, 3, 3, 3, 3, 3, 0]
+  expect forecast.months[1].closing.bad == 1952
+  expect forecast.short_runs_by(46) == 0 and forecast.short_runs_by(58) == 3
+  expect forecast.sustainable == PayTrial { gross: 750, short_runs: 0, median_closing: 2477 }
+}
+
+test "the risk is near the one that's worked out by hand" {
+  // Cash dips only if invoice 7 comes after February's pay, which one delay in four does.
+  var plan = Plan { ..certain_plan(), months: 1, floor: 1000 }
+  plan.clients[0].past_delays = [0, 5, 10, 29, 30]
+  expect 900 < make_forecast(Simulation(plan, 1), 4000).short_runs_by(27) < 1100
+}
+
+test "a forecast is what its runs add up to, played one at a time" (seed: Int) {
+  plan = random_plan(seed)
+  simulation = Simulation(plan, seed)
+  forecast = make_forecast(simulation, 21)
+  ledgers = List.filled_by(21, index => simulation.play(index + 1).ledger)
+
+  var best: PayTrial? = none, short_runs_before = 0
+  for trial in forecast.trials {
+    pay = payslip(trial.gross, plan.payroll_taxes)
+    expect trial.short_runs == ledgers.count(
+      ledger => plan.cash < plan.floor or ledger.balances(pay).any(cash => cash < plan.floor)
+    )
+    expect trial.median_closing == ledgers.map(ledger => ledger.closing(pay)).sorted()[10]
+    if trial.short_runs * 100 <= 21 * plan.risk_limit_percent.to_int(:down) { best = trial }
+    if trial.gross == plan.pay.gross {
+      expect trial.short_runs == forecast.short_runs_by(forecast.days.size - 1)
+    }
+
+    // More pay is never safer.
+    expect trial.short_runs >= replace(edit short_runs_before, trial.short_runs)
+  }
+
+  expect forecast.sustainable == best
+
+  planned = payslip(plan.pay.gross, plan.payroll_taxes)
+  runs = ledgers.map(ledger => ledger.daily_balances(planned, forecast.days.size))
+  for day, risk in forecast.days {
+    expect risk.short_runs == runs.count(run => run[day].lowest < plan.floor)
+  }
+
+  for at, month in simulation.months {
+    closings = runs.map(run => run[month.last_day].closing).sorted()
+    expect forecast.months[at].closing
+      == Range { bad: closings[1], median: closings[10], good: closings[19] }
+    lows = runs
+      .filter_map(run => run[month.first_day..=month.last_day].map(day => day.lowest).min())
+      .sorted()
+    expect forecast.months[at].lowest == Range { bad: lows[1], median: lows[10], good: lows[19] }
+    expect forecast.short_runs_by(month.last_day)
+      == runs.count(run => run[..=month.last_day].any(day => day.lowest < plan.floor))
+  }
+
+  worst = forecast.worst
+  expect runs[worst.run - 1][worst.day].lowest == worst.balance
+  expect runs.all(run => run.all(day => day.lowest >= worst.balance))
+}
