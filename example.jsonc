@@ -7,7 +7,7 @@
   "risk_limit_percent": 5,   // The share of runs that may have a shortfall.
 
   // Your monthly gross pay, and the others to try: 0, 100, 200 and so on up to 5,000.
-  "pay": { "gross": 3200, "day": 31, "test_up_to": 5000, "test_step": 100 },
+  "pay": { "gross": 3600, "day": 31, "test_up_to": 5000, "test_step": 100 },
 
   "payroll_taxes": {
     "income_tax_percent": 22,
@@ -25,7 +25,7 @@
 
   // Unpaid tax on all that happened before the start, including the VAT in your open invoices.
   "taxes_owed": [
-    { "name": "December payroll taxes", "amount": 1721.46, "due": "2027-01-11" },
+    { "name": "December payroll taxes", "amount": 1955.89, "due": "2027-01-11" },
     { "name": "December VAT", "amount": 1130.40, "due": "2027-01-20" },
     { "name": "VAT for January so far", "amount": 480.00, "due": "2027-02-20" }
   ],

@@ -1,6 +1,6 @@
 // Plays many runs, and sums them up as cash ranges, risky days and a trial of each pay.
 import parallel
-import ./calendar { Day }
+import ./calendar { Day, Month }
 import ./ledger { Ledger }
 import ./money { Euros }
 import ./pay_trials { PayTrial, allowed_short_runs, highest_sustainable, pays_to_test }
@@ -33,6 +33,14 @@ pub data Forecast {
 // The runs that have dipped on or before this day, whether or not they've recovered.
 pub fn Forecast.short_runs_by(self, day: Day) -> Int {
   @days[..=day].sum(risk => risk.newly_short_runs)
+}
+
+// The day on which most runs are below the floor, or the first of them if there's a tie. Returns
+// none if no run is short in that month.
+pub fn Forecast.riskiest_day(self, month: Month) -> Day? {
+  counts = @days[month.first_day..=month.last_day].map(risk => risk.short_runs)
+  most = try counts.max()
+  if most == 0 { none } else { month.first_day + try counts.find(most) }
 }
 
 pub fn make_forecast(simulation: Simulation, runs: RunCount) -> Forecast uses nothing {

@@ -1,0 +1,170 @@
+// Words a forecast for the owner.
+import unicode
+import ./calendar { Day }
+import ./forecast { Forecast }
+import ./lateness
+import ./ledger { Movement }
+import ./money { Amount, Hundredths, show }
+import ./pay_trials { allowed_short_runs }
+import ./payroll { payslip }
+import ./plan { Plan }
+import ./simulation { Simulation }
+
+type Report { simulation: read Simulation, plan: read Plan, forecast: read Forecast, allowed: Int }
+
+pub fn render(simulation: Simulation, forecast: Forecast) -> Text {
+  allowed = allowed_short_runs(forecast.runs, simulation.plan.risk_limit_percent)
+  report = Report { simulation, plan: simulation.plan, forecast, allowed }
+  [
+    report.summary(),
+    report.cash_ranges(),
+    report.risky_dates(),
+    report.pay_trials(),
+    report.omissions(),
+  ].join("\n")
+}
+
+fn Report.summary(self) -> Text {
+  calendar = @simulation.calendar
+  risk = @share(@forecast.short_runs_by(calendar.day_count() - 1))
+  runs = "{@forecast.runs.with_noun("run", "runs")}, seed {@simulation.seed}"
+  """
+    Cash runway from {calendar.first_date()} to {calendar.last_date()}, in euros ({runs})
+
+    Your planned monthly pay is {@gross_and_net(@plan.pay.gross)}.
+    Cash dips below the floor of {show(@plan.floor)} in {risk} of runs.
+    {@verdict()}
+    {@pay_advice()}
+
+    """
+}
+
+fn Report.verdict(self) -> Text {
+  limit = "your limit of {@plan.risk_limit_percent}%"
+  for day, date in @simulation.calendar.dates {
+    if @forecast.short_runs_by(day) > @allowed { return "The risk passes {limit} on {date}." }
+  }
+
+  "That's within {limit}."
+}
+
+fn Report.pay_advice(self) -> Text {
+  best = @forecast.sustainable else return "No tested pay is within the limit, not even 0.00."
+  advice = "The highest tested pay within the limit is {@gross_and_net(best.gross)}."
+  if @forecast.trials.any(trial => trial.gross > best.gross) { return advice }
+  "{advice}\nNothing higher was tested. Raise test_up_to to try more."
+}
+
+fn Report.cash_ranges(self) -> Text {
+  var rows: List<List<Text>> = [
+    ["", "Lowest,", "Lowest,", "Month end,", "Month end,", "Month end,", "Short"],
+    ["Month", "bad", "median", "bad", "median", "good", "by then"],
+  ]
+  for at, month in @simulation.months {
+    outlook = @forecast.months[at]
+    rows.push([
+      "{month.name}",
+      show(outlook.lowest.bad),
+      show(outlook.lowest.median),
+      show(outlook.closing.bad),
+      show(outlook.closing.median),
+      show(outlook.closing.good),
+      @share(@forecast.short_runs_by(month.last_day)),
+    ])
+  }
+
+  "Cash at the planned pay (bad is the 5th percentile, and good the 95th)\n"
+    + unicode.format_table(rows, [:left, :right, :right, :right, :right, :right, :right])
+}
+
+fn Report.risky_dates(self) -> Text {
+  dates = @simulation.calendar.dates
+  var rows: List<List<Text>> = [["Date", "Runs short", "Due that day"]]
+  for month in @simulation.months {
+    day = @forecast.riskiest_day(month) else continue
+    rows.push(["{dates[day]}", @share(@forecast.days[day].short_runs), @due_on(day)])
+  }
+
+  worst = @forecast.worst
+  low_point = "The lowest balance of all is {show(worst.balance)}, on {dates[worst.day]} in run {worst.run}.\n"
+  if rows.size == 1 { return "No date is risky in any run.\n{low_point}" }
+  "Risky dates (the day in each month when most runs are below the floor)\n"
+    + unicode.format_table(rows, [:left, :right])
+    + low_point
+}
+
+fn Report.due_on(self, day: Day) -> Text {
+  var names = @simulation.fixed_entries
+    .filter(entry => entry.day == day)
+    .map(entry => movement_name(@plan, entry.movement))
+  for month in @simulation.months {
+    if @simulation.calendar.day_in_month_after(month, @plan.vat.due_day) == day {
+      names.push("VAT if owed")
+    }
+  }
+
+  if names.is_empty() { "Nothing (cash is short already)" } else { names.join(", ") }
+}
+
+pub fn movement_name(plan: Plan, movement: Movement) -> Text {
+  match movement {
+    :receipt(_, _) => "Payment"
+    :bill(bill, _) => plan.bills[bill].name
+    :earlier_tax(tax, _) => plan.taxes_owed[tax].name
+    :vat(_) => "VAT"
+    :net_pay => "Net pay"
+    :payroll_taxes => "Payroll taxes"
+  }
+}
+
+// Lists the planned pay, and the three on each side of the highest that's within the limit.
+fn Report.pay_trials(self) -> Text {
+  trials = @forecast.trials
+  center = trials.find_where(trial => trial == @forecast.sustainable) else 0
+  var rows: List<List<Text>> = [["Gross", "Net", "Full cost", "Runs short", "Median end cash"]]
+  for at, trial in trials {
+    var marks = List<Text>()
+    if trial.gross == @plan.pay.gross { marks.push("planned") }
+    if trial == @forecast.sustainable { marks.push("highest within limit") }
+    if marks.is_empty() and (at - center).abs() > 3 { continue }
+    pay = payslip(trial.gross, @plan.payroll_taxes)
+    var row: List<Text> = [
+      show(pay.gross),
+      show(pay.net),
+      show(pay.net + pay.taxes),
+      @share(trial.short_runs),
+      show(trial.median_closing),
+    ]
+    if not marks.is_empty() { row.push(marks.join(", ")) }
+    rows.push(row)
+  }
+
+  "Monthly pay ({trials.size.with_noun("amount", "amounts")} tested on the same runs)\n"
+    + unicode.format_table(rows, [:right, :right, :right, :right, :right])
+}
+
+fn Report.omissions(self) -> Text {
+  calendar = @simulation.calendar
+  var text = "Not counted\n- Money that moves after {calendar.last_date()}, such as the last month's taxes.\n"
+  for invoice in @plan.invoices {
+    if lateness.is_past_hope(@plan.client(invoice.client), calendar.day_of(invoice.due)) {
+      text.add(
+        "- Invoice {invoice.number} for {show(invoice.total)}: {invoice.client} has never paid this late.\n"
+      )
+    }
+  }
+
+  text
+}
+
+fn Report.gross_and_net(self, gross: Amount) -> Text {
+  "{show(gross)} gross ({show(payslip(gross, @plan.payroll_taxes).net)} net)"
+}
+
+fn Report.share(self, count: Int) -> Text { percent_text(count, @forecast.runs) }
+
+// This rounds up, so that a rare shortfall never reads as 0.00%, nor a risk over the limit as at
+// it.
+fn percent_text(count: Int, total: Int) -> Text {
+  "{Hundredths.units((count * 10_000).ceil_div(total))}%"
+}
