@@ -7,6 +7,7 @@ import ./money { Amount }
 import ./plan_file { InvalidPlan }
 import ./report
 import ./simulation { Simulation }
+import ./statement
 
 const example_plan_text: Str = embed "../example.jsonc"
 const default_seed = 1
@@ -15,13 +16,19 @@ const default_seed = 1
 data Runway { command: Command }
 
 type Command =
-  | example  // print a commented plan to start from
-  // report cash ranges, risky dates and sustainable pay
-  | forecast(plan: cli.File, ForecastOptions)
+  | example                                    // print a commented plan to start from
+  | forecast(plan: cli.File, ForecastOptions)  // report cash ranges, risky dates and pay
+  | replay(plan: cli.File, ReplayOptions)      // show one run's work, invoices and cash
 
 data ForecastOptions {
   runs: RunCount = 10_000,   // how many runs to play
   seed: Int = default_seed,  // the same seed plays the same runs
+  pay: Amount?,              // a monthly gross pay to use in place of the plan's
+}
+
+data ReplayOptions {
+  run: RunCount = 1,         // which run to show
+  seed: Int = default_seed,  // the forecast's seed
   pay: Amount?,              // a monthly gross pay to use in place of the plan's
 }
 
@@ -40,6 +47,7 @@ fn output_of(command: Command) -> Text {
       simulation = load(file, options.seed, options.pay)
       report.render(simulation, make_forecast(simulation, options.runs))
     }
+    :replay(file, options) => statement.render(load(file, options.seed, options.pay), options.run)
   }
 }
 

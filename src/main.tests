@@ -3,6 +3,7 @@ import server/scenarios { CommandResult, run_command, write_file }
 import ./samples { certain_text }
 
 const expected_forecast: Str = embed "../test/certain.forecast"
+const expected_replay: Str = embed "../test/certain.replay"
 
 fn with_tool(scene: fn()) {
   scenarios.run(main, autostart: false, files: [("certain", certain_text)], scene)
@@ -11,6 +12,14 @@ fn with_tool(scene: fn()) {
 test "the whole report, for the plan that's worked out by hand" with scenarios {
   with_tool(() => {
     expect run_command("forecast certain --runs 20") == CommandResult { stdout: expected_forecast }
+  })
+}
+
+test "the whole replay, for the same plan" with scenarios {
+  with_tool(() => {
+    expect run_command("replay certain --run 2 --seed 9")
+      == CommandResult { stdout: expected_replay }
+    expect run_command("replay certain --pay 750").stdout.ends_with("= closing 1,062.00\n")
   })
 }
 

@@ -9,3 +9,9 @@ grep -q 'The highest tested pay within the limit is' first
 # The runs are shared among threads, which mustn't change the report.
 "$PROGRAM" forecast plan.jsonc > second
 diff first second
+
+# The run that the report names as the worst can be replayed, and has that balance on that day.
+sed -n 's/^The lowest balance of all is \(.*\), on \(.*\) in run \(.*\)\.$/\1 \2 \3/p' first > worst
+read -r balance date run < worst
+"$PROGRAM" replay plan.jsonc --run "$run" > replay
+grep -q "^$date .* $balance  short\$" replay

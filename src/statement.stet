@@ -1,0 +1,100 @@
+// Sets out one run in full, so that the owner can see why it went as it did and check its sums.
+import unicode
+import ./calendar { Day }
+import ./invoices { Invoice }
+import ./ledger { Movement }
+import ./money { Euros, show }
+import ./payroll { payslip }
+import ./plan { Plan }
+import ./report { movement_name }
+import ./simulation { Run, Simulation }
+
+type Statement { simulation: read Simulation, plan: read Plan, run: Run }
+
+pub fn render(simulation: Simulation, number: Int) -> Text {
+  statement = Statement { simulation, plan: simulation.plan, run: simulation.play(number) }
+  title: Text = "Run {number} of seed {simulation.seed}, in euros\n"
+  [title, statement.contracts(), statement.invoices(), statement.account()].join("\n")
+}
+
+fn Statement.contracts(self) -> Text {
+  var rows: List<List<Text>> = [["Contract", "Outcome", "First worked", "Last worked"]]
+  for position, contract in @plan.contracts {
+    job = @run.jobs.find_where(won => won.contract == position) else {
+      rows.push([contract.name, "not won"])
+      continue
+    }
+
+    done = @run.diary.count(sold => sold == job)
+    var row: List<Text> = [
+      contract.name,
+      "did {done} of {@run.jobs[job].days.with_noun("day", "days")}",
+    ]
+    if @run.diary.find_where(sold => sold == job) is some(day) { row.push(@date_of(day)) }
+    if @run.diary.find_last_where(sold => sold == job) is some(day) { row.push(@date_of(day)) }
+    rows.push(row)
+  }
+
+  unicode.format_table(rows, [])
+}
+
+fn Statement.invoices(self) -> Text {
+  var rows: List<List<Text>> = [["Invoice", "Sent", "Due", "Paid", "Total"]]
+  for invoice in @run.invoices {
+    rows.push([
+      @invoice_name(invoice),
+      if invoice.origin is :work(_, charge) { @date_of(charge.issued) } else { "earlier" },
+      if invoice.origin is :open(at) { "{@plan.invoices[at].due}" } else { @date_of(invoice.due) },
+      if invoice.paid is some(day) { @date_of(day) } else { "never" },
+      show(invoice.total),
+    ])
+  }
+
+  unicode.format_table(rows, [:left, :left, :left, :left, :right])
+}
+
+fn Statement.account(self) -> Text {
+  ledger = @run.ledger
+  pay = payslip(@plan.pay.gross, @plan.payroll_taxes)
+  balances = ledger.balances(pay)
+  var rows: List<List<Text>> = [["Date", "Entry", "Amount", "Balance"]]
+  rows.push(@account_row(0, "Opening cash", "", ledger.opening))
+  var money_in: Euros = 0, money_out: Euros = 0
+  for at, entry in ledger.entries {
+    change = entry.change(pay)
+    if entry.is_receipt() { money_in += change } else { money_out -= change }
+    rows.push(@account_row(entry.day, @entry_name(entry.movement), show(change), balances[at]))
+  }
+
+  unicode.format_table(rows, [:left, :left, :right, :right])
+    + "\nOpening {show(ledger.opening)} + in {show(money_in)} - out {show(money_out)}"
+    + " = closing {show(ledger.closing(pay))}\n"
+}
+
+fn Statement.account_row(self, day: Day, name: Str, amount: Str, balance: Euros) -> List<Text> {
+  var row: List<Text> = [@date_of(day), name, amount, show(balance)]
+  if balance < @plan.floor { row.push("short") }
+  row
+}
+
+fn Statement.entry_name(self, movement: Movement) -> Text {
+  if movement is :receipt(invoice, _) { return @invoice_name(@run.invoices[invoice]) }
+  movement_name(@plan, movement)
+}
+
+fn Statement.invoice_name(self, invoice: Invoice) -> Text {
+  match invoice.origin {
+    :open(at) => "{@plan.invoices[at].client}: invoice {@plan.invoices[at].number}"
+    :work(job, charge) => {
+      contract = @plan.contracts[@run.jobs[job].contract]
+      "{contract.client}: {contract.name}, {charge.days.with_noun("day", "days")}"
+    }
+  }
+}
+
+fn Statement.date_of(self, day: Day) -> Text {
+  require day >= 0
+
+  calendar = @simulation.calendar
+  if calendar.covers(day) { "{calendar.dates[day]}" } else { "later" }
+}
