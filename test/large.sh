@@ -1,0 +1,36 @@
+#!/bin/sh
+# Forecasts ten years with the largest amounts and long lists, and checks that a run reconciles.
+set -eu
+
+most=1000000000
+repeat() { seq "$1" | sed "s/.*/$2,/"; }
+
+cat > plan.jsonc << END
+{
+  "start": "2027-01-01", "months": 120, "cash": $most, "floor": -$most, "risk_limit_percent": 5,
+  "pay": { "gross": $most, "day": 31, "test_up_to": $most, "test_step": 100000 },
+  "payroll_taxes": {
+    "income_tax_percent": 100, "tax_free_per_month": 0, "pension_percent": 50,
+    "employee_unemployment_percent": 49.99, "employer_unemployment_percent": 100,
+    "social_tax_percent": 100, "social_tax_minimum_base": $most, "due_day": 10
+  },
+  "vat": { "percent": 100, "due_day": 20 },
+  "taxes_owed": [],
+  "work": { "weekdays": ["mon", "tue", "wed", "thu", "fri", "sat", "sun"], "days_per_month": 31 },
+  "clients": [$(repeat 200 '{"name": "&", "terms_days": 30, "past_delays": [0, &, 36500]}')],
+  "invoices": [$(repeat 200 '{"number": "&", "client": "&", "total": &.01, "due": "2027-01-01"}')],
+  "contracts": [$(repeat 100 '{"name": "&", "client": "&", "chance_percent": 80, "days": 36500, \
+    "price": {"per_day": '$most'}, "start": "0000-01-01", "days_per_month": 1}')],
+  "bills": [$(repeat 10 '{"name": "&", "total": '$most', "due": "0000-01-01", "repeats": "weekly"}')]
+}
+END
+
+"$PROGRAM" forecast plan.jsonc --runs 100 > report
+grep -q '10,001 amounts tested' report
+
+# Add the printed entries up again, in cents.
+"$PROGRAM" replay plan.jsonc | tr -d ',.' | sed 's/  short$//' > replay
+sed '1,/Opening cash/d' replay | awk -v cash="${most}00" '
+  /^2/ { cash += $(NF - 1); entries += 1; if (cash != $NF + 0) wrong = 1 }
+  /^Opening/ { closes = (cash == $NF + 0 && $2 + $5 - $8 == cash) }
+  END { exit wrong || !closes || entries < 5000 }'
