@@ -44,6 +44,18 @@ pub fn Forecast.riskiest_day(self, month: Month) -> Day? {
 }
 
 pub fn make_forecast(simulation: Simulation, runs: RunCount) -> Forecast uses nothing {
+  // The pay that's advised is within the owner's limit, and no higher tested pay is.
+  spec limit = runs * simulation.plan.risk_limit_percent.units
+  claim if result.sustainable is some(best) {
+    result.trials.has(best) and best.short_runs * 10_000 <= limit
+  }
+
+  claim every trial in result.trials {
+    if trial.short_runs * 10_000 <= limit {
+      result.sustainable is some(best) and trial.gross <= best.gross
+    }
+  }
+
   plan = simulation.plan
   planned = payslip(plan.pay.gross, plan.payroll_taxes)
   tested = pays_to_test(plan.pay).map(gross => payslip(gross, plan.payroll_taxes))

@@ -126,6 +126,7 @@ pub spec fn receipts_match(entries: [Entry], invoices: [Invoice]) -> Bool {
 }
 
 pub fn receipts(invoices: [Invoice], day_count: Int) -> List<Entry> {
+  claim every entry in result { entry.movement is :receipt(_, _) }
   claim pays_each_once(result, invoices, day_count) and receipts_match(result, invoices)
 
   var entries = List<Entry>()

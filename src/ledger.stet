@@ -17,6 +17,15 @@ pub data Entry { day: Day, movement: Movement }
 
 pub fn Entry.is_receipt(self) -> Bool { @movement is :receipt(_, _) }
 
+// Pay isn't negative either, as `payslip` claims.
+pub spec fn is_outgoing(entry: Entry) -> Bool {
+  match entry.movement {
+    :receipt(_, _) => false
+    :bill(_, amount) | :earlier_tax(_, amount) | :vat(amount) => amount >= 0
+    :net_pay | :payroll_taxes => true
+  }
+}
+
 // What this adds to the balance.
 pub fn Entry.change(self, pay: Payslip) -> Euros {
   claim result == exact_change(self, pay)
@@ -45,7 +54,8 @@ pub type Ledger { pub readonly opening: Euros, pub readonly entries: List<Entry>
 
 // Within a day, money goes out before any comes in, so a receipt can't hide that day's dip.
 pub spec fn may_precede(a: Entry, b: Entry) -> Bool {
-  a.day < b.day or (a.day == b.day and (b.is_receipt() or not a.is_receipt()))
+  a.day < b.day
+    or (a.day == b.day and (b.movement is :receipt(_, _) or a.movement is not :receipt(_, _)))
 }
 
 pub fn Ledger.new(opening: Euros, take entries: List<Entry>) -> Ledger {

@@ -1,13 +1,13 @@
 // What leaves the account, and when.
 import time { Date }
 import ./calendar { Calendar, Day, DayOfMonth }
-import ./ledger { Entry }
+import ./ledger { Entry, is_outgoing }
 import ./money { Euros }
 import ./plan { Bill, Plan }
 
 // The entries that are the same in every run.
 pub fn fixed_entries(plan: Plan, calendar: Calendar) -> List<Entry> {
-  claim every entry in result { not entry.is_receipt() }
+  claim every entry in result { is_outgoing(entry) }
 
   var entries = List<Entry>()
   for position, tax in plan.taxes_owed {

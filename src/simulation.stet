@@ -5,7 +5,7 @@ import ./invoices {
   Invoice, bills_no_day_twice, bills_only_work_done, draw_invoices, lists_open_once, pays_each_once,
   receipts, receipts_match,
 }
-import ./ledger { Entry, Ledger }
+import ./ledger { Entry, Ledger, is_outgoing }
 import ./outgoings { VatItem }
 import ./plan { Plan }
 import ./work { Diary, Job }
@@ -19,7 +19,7 @@ pub type Simulation {
   pub readonly working_days: List<Bool>,
   pub readonly fixed_entries: List<Entry>,
 }
-  claim every entry in @fixed_entries { not entry.is_receipt() }
+  claim every entry in @fixed_entries { is_outgoing(entry) }
 
 pub fn Simulation.new(take plan: Plan, seed: Int) -> Simulation {
   calendar = plan.calendar()
@@ -31,17 +31,25 @@ pub fn Simulation.new(take plan: Plan, seed: Int) -> Simulation {
 
 pub data Run { jobs: List<Job>, diary: Diary, invoices: List<Invoice>, ledger: Ledger }
 
+pub spec fn only_receipts_add_cash(entries: [Entry]) -> Bool {
+  every entry in entries { entry.movement is :receipt(_, _) or is_outgoing(entry) }
+}
+
 // Runs are numbered from 1. Each has its own random stream, so any can be played again by itself.
 pub fn Simulation.play(self, number: Int) -> Run uses nothing {
-  claim result.ledger.opening == @plan.cash
+  // No money comes from nowhere.
+  claim result.ledger.opening == @plan.cash and only_receipts_add_cash(result.ledger.entries)
 
+  // Each invoice is paid at most once.
   claim lists_open_once(result.invoices, @plan.invoices)
   claim pays_each_once(result.ledger.entries, result.invoices, @calendar.day_count())
   claim receipts_match(result.ledger.entries, result.invoices)
 
+  // Work is billed only after it's done, and only once.
   claim bills_only_work_done(result.invoices, result.diary)
   claim bills_no_day_twice(result.invoices)
 
+  // Only working days are sold, and only to a job that's under way.
   claim every day, sold in result.diary {
     if sold is some(job) { work.may_sell(day, job, result.jobs, @working_days) }
   }
@@ -50,11 +58,21 @@ pub fn Simulation.play(self, number: Int) -> Run uses nothing {
   jobs = work.win_jobs(@plan.contracts, @calendar, edit rng)
   diary = work.schedule(jobs, @working_days, @months, @plan.work.days_per_month)
   invoices = draw_invoices(@plan, @calendar, jobs, diary, edit rng)
+  ledger = @ledger_for(invoices)
+  Run { jobs, diary, invoices, ledger }
+}
+
+fn Simulation.ledger_for(self, invoices: [Invoice]) -> Ledger {
+  claim result.opening == @plan.cash and only_receipts_add_cash(result.entries)
+  claim pays_each_once(result.entries, invoices, @calendar.day_count())
+  claim receipts_match(result.entries, invoices)
 
   var entries = receipts(invoices, @calendar.day_count())
   entries.extend(@fixed_entries)
   entries.append(outgoings.vat_entries(@vat_items(invoices), @calendar, @plan.vat.due_day))
-  Run { jobs, diary, invoices, ledger: Ledger(@plan.cash, entries) }
+  prove only_receipts_add_cash(entries)
+  prove pays_each_once(entries, invoices, @calendar.day_count())
+  Ledger(@plan.cash, entries)
 }
 
 // The VAT in open invoices isn't here, since the owner lists it in taxes_owed.
