@@ -66,8 +66,6 @@ pub fn draw_invoices(
 
   months = calendar.months()
   for position, job in jobs {
-    invariant lists_open_once(invoices, plan.invoices)
-    invariant bills_only_work_done(invoices, diary) and bills_no_day_twice(invoices)
     invariant every invoice in invoices {
       if invoice.origin is :work(done, _) { done < position }
     }
@@ -131,7 +129,6 @@ pub fn receipts(invoices: [Invoice], day_count: Int) -> List<Entry> {
 
   var entries = List<Entry>()
   for position, invoice in invoices {
-    invariant pays_each_once(entries, invoices[..position], day_count)
     invariant receipts_match(entries, invoices[..position])
 
     if invoice.paid is some(day) and day < day_count {

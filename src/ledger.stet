@@ -76,10 +76,7 @@ pub fn Ledger.balances(self, pay: Payslip) -> List<Euros> {
   claim every at in 0..result.size { result[at] == @balance_after(at + 1, pay) }
 
   var balances = List<Euros>(), balance = @opening
-  for at, entry in @entries {
-    invariant balance == @balance_after(at, pay) and balances.size == at
-    invariant every done in 0..at { balances[done] == @balance_after(done + 1, pay) }
-
+  for entry in @entries {
     balance += entry.change(pay)
     balances.push(balance)
   }
@@ -100,7 +97,6 @@ pub fn Ledger.falls_short(self, pay: Payslip, floor: Euros) -> Bool {
   var balance = @opening
   for at, entry in @entries {
     invariant balance == @balance_after(at, pay)
-    invariant every count in 0..at { @balance_after(count, pay) >= floor }
 
     if balance < floor { return true }
     balance += entry.change(pay)

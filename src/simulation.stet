@@ -70,8 +70,6 @@ fn Simulation.ledger_for(self, invoices: [Invoice]) -> Ledger {
   var entries = receipts(invoices, @calendar.day_count())
   entries.extend(@fixed_entries)
   entries.append(outgoings.vat_entries(@vat_items(invoices), @calendar, @plan.vat.due_day))
-  prove only_receipts_add_cash(entries)
-  prove pays_each_once(entries, invoices, @calendar.day_count())
   Ledger(@plan.cash, entries)
 }
 

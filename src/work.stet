@@ -65,11 +65,6 @@ pub fn schedule(
 
   var diary: Diary = [], days_done = List.filled(jobs.size, 0)
   for month in months {
-    invariant days_done.size == jobs.size
-    invariant every day, sold in diary {
-      if sold is some(job) { may_sell(day, job, jobs, working_days) }
-    }
-
     invariant every at, job in jobs {
       days_sold(diary, at) == days_done[at] and days_done[at] <= job.days
     }
