@@ -1,12 +1,13 @@
 # Notes
 
 ## Open questions
-SPEC.md is a brief. Where it's silent, the program takes the cautious side.
+SPEC.md is a brief. Where it's silent, the program mostly takes the cautious side.
 
 - **Is pay a salary or a dividend?** It's taken as a gross salary or board member's fee. A planned dividend and its tax can be entered as one-off bills.
 - **When is an invoice paid that's already later than its client has ever been?** The history can't say, so it's never paid in any run, and the report names it.
 - **Which comes first on one day, money in or money out?** Money out. A bill that's only covered by that same day's receipt is a shortfall.
 - **Is VAT owed on invoicing or on payment?** On invoicing, even if the client never pays. Cash-basis VAT and bad-debt relief aren't modeled.
+- **For how long must a pay be sustained?** To the forecast's last day. This one isn't cautious: the last month's taxes fall due after that, and a pay can pass by using up savings. So the report says what it leaves out, and shows each pay's median cash at the end.
 
 ## Rules that must always hold
 1. Cash reconciles to the cent: every balance is the opening cash, plus what came in, less what went out.
@@ -16,3 +17,30 @@ SPEC.md is a brief. Where it's silent, the program takes the cautious side.
 5. Any dip below the floor counts as a shortfall, even if cash later recovers.
 6. The pay that I'm told I can take is the highest tested one within my risk limit.
 7. The same plan and seed give the same report.
+
+## Other rules
+Payments
+- Each invoice repeats one of its client's past outcomes, all equally likely: a delay, or a write-off. An early payment counts as on time.
+- An overdue invoice draws only from the delays that it hasn't outlasted, and the write-offs.
+- Invoices and contracts are drawn independently, so a slump that hits them all at once is underrated.
+- No payment, bill or tax date moves for a weekend or a holiday. The 31st of a shorter month is its last day.
+
+Work
+- Days are worked as early in a month as they can be. A contract whose start has passed begins on the forecast's first day.
+- A partial first month gets its share of each monthly limit on days, rounded down.
+- Days at a day rate that were worked before the start aren't billed. The owner enters them as an open invoice.
+
+Bills, pay and taxes
+- An overdue tax or one-off bill is paid on the first day. A recurring bill or a pay day before the start counts as paid.
+- Pay is the same every month, and it and every bill go out even when cash is short. An overdraft costs nothing.
+- Each tax is rounded to the nearest cent, with half a cent going up. A pay of 0 owes no minimum social tax.
+- A VAT credit is set against later months, and never refunded.
+
+The report
+- Cash that's exactly at the floor isn't short, and opening cash below it is. A risk that's exactly at the limit is within it.
+- Risks are printed rounded up, to a hundredth of a percent.
+- The planned pay and `test_up_to` are always tested, even if they aren't on a step.
+
+Plans
+- Unknown fields, fractions of a cent and unlisted clients are refused. So is an invoice number, client or contract that's listed twice, whatever its case or spacing.
+- To keep sums exact and memory bounded, a plan is limited to amounts of a billion euros, spans of 36,500 days, 120 months and 10,000 pay steps, and a forecast to a million runs. A million runs of 120 months take about 3 GB.
