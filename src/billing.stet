@@ -11,6 +11,14 @@ pub spec fn is_for_work_done(charge: Charge, position: Int, diary: [Int?]) -> Bo
     and charge.days == days_sold(diary[charge.since..=charge.issued], position)
 }
 
+// A fixed price isn't earned until all the job's days are done.
+pub spec fn is_earned(charge: Charge, job: Job) -> Bool {
+  match job.price {
+    :per_day(rate) => charge.net == rate * charge.days
+    :fixed(price) => charge.net == price and charge.days == job.days
+  }
+}
+
 // No day is on two charges.
 pub spec fn are_apart(charges: [Charge]) -> Bool {
   every later in 0..charges.size {
@@ -22,12 +30,8 @@ pub spec fn are_apart(charges: [Charge]) -> Bool {
 pub fn charges_for(job: Job, position: Int, diary: [Int?], months: [Month]) -> List<Charge> {
   claim every charge in result { is_for_work_done(charge, position, diary) }
   claim are_apart(result)
-  claim every charge in result {
-    match job.price {
-      :per_day(rate) => charge.net == rate * charge.days
-      :fixed(price) => charge.net == price and charge.days == job.days and result.size == 1
-    }
-  }
+  claim every charge in result { is_earned(charge, job) }
+  claim if job.price is :fixed(_) { result.size <= 1 }
 
   match job.price {
     :per_day(rate) => monthly_charges(rate, position, diary, months)

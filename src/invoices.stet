@@ -1,6 +1,6 @@
 // The invoices of one run, and the money that they bring in.
 import random { Rng }
-import ./billing { Charge, charges_for, is_for_work_done }
+import ./billing { Charge, charges_for, is_earned, is_for_work_done }
 import ./calendar { Calendar, Day }
 import ./lateness { draw_payment_day }
 import ./ledger { Entry }
@@ -25,10 +25,13 @@ pub spec fn lists_open_once(invoices: [Invoice], open: [OpenInvoice]) -> Bool {
   }
 }
 
-pub spec fn bills_only_work_done(invoices: [Invoice], diary: [Int?]) -> Bool {
+pub spec fn bills_only_work_done(invoices: [Invoice], jobs: [Job], diary: [Int?]) -> Bool {
   every invoice in invoices {
     if invoice.origin is :work(job, charge) {
-      is_for_work_done(charge, job, diary) and charge.issued <= (invoice.paid else charge.issued)
+      0 <= job < jobs.size
+        and is_earned(charge, jobs[job])
+        and is_for_work_done(charge, job, diary)
+        and charge.issued <= (invoice.paid else charge.issued)
     }
   }
 }
@@ -53,7 +56,7 @@ pub fn draw_invoices(
   edit rng: Rng,
 ) -> List<Invoice> {
   claim lists_open_once(result, plan.invoices)
-  claim bills_only_work_done(result, diary) and bills_no_day_twice(result)
+  claim bills_only_work_done(result, jobs, diary) and bills_no_day_twice(result)
 
   var invoices = List<Invoice>()
   for position, open in plan.invoices {

@@ -46,7 +46,7 @@ pub fn Simulation.play(self, number: Int) -> Run uses nothing {
   claim receipts_match(result.ledger.entries, result.invoices)
 
   // Work is billed only after it's done, and only once.
-  claim bills_only_work_done(result.invoices, result.diary)
+  claim bills_only_work_done(result.invoices, result.jobs, result.diary)
   claim bills_no_day_twice(result.invoices)
 
   // Only working days are sold, and only to a job that's under way.
