@@ -42,5 +42,5 @@ The report
 - The planned pay and `test_up_to` are always tested, even if they aren't on a step.
 
 Plans
-- Unknown fields, fractions of a cent and unlisted clients are refused. So is an invoice number, client or contract that's listed twice, whatever its case or spacing.
+- Unknown fields, fractions of a cent and unlisted clients are refused. So is an invoice number, client or contract that's listed twice, even with other capitals or a stray space at its end.
 - To keep sums exact and memory bounded, a plan is limited to amounts of a billion euros, spans of 36,500 days, 120 months and 10,000 pay steps, and a forecast to a million runs. A million runs of 120 months take about 3 GB.
