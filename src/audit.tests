@@ -19,6 +19,29 @@ fn month_length(date: Date) -> Int { time.days_in_month(date.year, date.month) }
 fn falls_on(date: Date, day: Int) -> Bool { date.day == min(day, month_length(date)) }
 fn share(cents: Int, rate: Percent) -> Int { (cents * rate.units + 5000) / 10_000 }
 
+// Rebuilds the jobs from the plan. Only which were won, their starts and their sizes are luck.
+fn model_jobs(plan: Plan, drawn: [Job]) -> List<Job> {
+  var jobs = List<Job>()
+  for position, contract in plan.contracts {
+    luck = drawn.first_where(job => job.contract == position) else continue
+    start = days_after(plan.start, luck.first_day)
+    expect contract.start.through(contract.latest_start else contract.start)
+      .any(date => is_settled_on(start, date, plan.start))
+    expect luck.first_day >= 0
+    expect contract.days <= luck.days <= (contract.most_days else contract.days)
+    jobs.push(Job {
+      contract: position,
+      price: contract.price,
+      first_day: luck.first_day,
+      last_day: contract.until.map(date => time.days_between(plan.start, date)),
+      days: luck.days,
+      days_per_month: contract.days_per_month,
+    })
+  }
+
+  jobs
+}
+
 fn model_diary(plan: Plan, jobs: [Job]) -> List<Int?> {
   var diary = List<Int?>()
   dates = model_dates(plan)
@@ -146,9 +169,10 @@ fn model_balances(plan: Plan, run: Run) -> List<(Int, Int)> {
   balances
 }
 
-test "a run's diary, invoices and balances are the model's" (seed: Int) {
+test "a run's jobs, diary, invoices and balances are the model's" (seed: Int) {
   plan = random_plan(seed)
   run = Simulation(plan, seed).play(1)
+  expect run.jobs == model_jobs(plan, run.jobs)
   expect run.diary == model_diary(plan, run.jobs)
 
   sales = model_sales(plan, run)

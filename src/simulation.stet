@@ -40,6 +40,9 @@ pub fn Simulation.play(self, number: Int) -> Run uses nothing {
   // No money comes from nowhere.
   claim result.ledger.opening == @plan.cash and only_receipts_add_cash(result.ledger.entries)
 
+  // Each contract is won at most once, and on its own terms.
+  claim work.are_won_from(result.jobs, @plan.contracts, @calendar)
+
   // Each invoice is paid at most once.
   claim lists_open_once(result.invoices, @plan.invoices)
   claim pays_each_once(result.ledger.entries, result.invoices, @calendar.day_count())

@@ -14,9 +14,41 @@ pub data Job {
   days_per_month: DaysPerMonth?,
 }
 
+// Luck settles only the start and the size, each within the contract's range.
+pub spec fn has_terms_of(job: Job, contract: Contract, calendar: Calendar) -> Bool {
+  job.price == contract.price
+    and job.days_per_month == contract.days_per_month
+    and contract.days <= job.days <= (contract.most_days else contract.days)
+    and job.first_day >= max(calendar.day_of(contract.start), 0)
+    and job.first_day <= max(calendar.day_of(contract.latest_start else contract.start), 0)
+    and job.last_day == contract.until.map(date => calendar.day_of(date))
+}
+
+// The jobs keep the plan's order, which is their priority, so no contract is won twice. One with no
+// chance is never won, and one that's certain always is.
+pub spec fn are_won_from(jobs: [Job], contracts: [Contract], calendar: Calendar) -> Bool {
+  (every job in jobs {
+    0 <= job.contract < contracts.size
+      and contracts[job.contract].chance_percent > 0
+      and has_terms_of(job, contracts[job.contract], calendar)
+  })
+    and (every later in 0..jobs.size {
+      every earlier in 0..later { jobs[earlier].contract < jobs[later].contract }
+    })
+    and (every position, contract in contracts {
+      if contract.chance_percent == 100 {
+        any job in jobs { job.contract == position }
+      }
+    })
+}
+
 pub fn win_jobs(contracts: [Contract], calendar: Calendar, edit rng: Rng) -> List<Job> {
+  claim are_won_from(result, contracts, calendar)
+
   var jobs = List<Job>()
   for position, contract in contracts {
+    invariant are_won_from(jobs, contracts[..position], calendar)
+
     if rng.below(10_000) >= contract.chance_percent.units { continue }
     earliest = max(calendar.day_of(contract.start), 0)
     latest = max(calendar.day_of(contract.latest_start else contract.start), 0)

@@ -64,3 +64,31 @@ test "a contract is won as often as its chance says, anywhere in its ranges" {
   sizes = likely.map(job => Int(job.days))
   expect sizes.min() == 25 and sizes.max() == 40
 }
+
+test "each job has its own contract's terms, even after one that was lost" {
+  plan = example_plan()
+  contracts = [
+    Contract { ..plan.contracts[2], chance_percent: 0 },
+    plan.contracts[0],
+    Contract { ..plan.contracts[1], start: date("2027-02-01"), most_days: none },
+  ]
+  var rng = random.new(1)
+  expect win_jobs(contracts, plan.calendar(), edit rng) == [
+    Job {
+      contract: 1,
+      price: :per_day(480),
+      first_day: 0,
+      last_day: 354,
+      days: 60,
+      days_per_month: 5,
+    },
+    Job {
+      contract: 2,
+      price: :fixed(15_000),
+      first_day: 21,
+      last_day: none,
+      days: 25,
+      days_per_month: none,
+    },
+  ]
+}
