@@ -1,5 +1,9 @@
-import ./forecast { make_forecast }
+import ./forecast { DayRisk, LowPoint, MonthOutlook, Range, make_forecast }
+import ./money { Euros, Percent }
+import ./pay_trials { PayTrial }
 import ./samples { certain_plan }
+
+const expected_varied_report: Str = embed "../test/varied.forecast"
 
 fn report_on(plan: Plan) -> Text {
   simulation = Simulation(plan, 1)
@@ -25,4 +29,51 @@ test "a rich company is told that the tests stopped short" {
   text = report_on(Plan { ..certain_plan(), cash: 100_000 })
   expect text.contains("is 1,500.00 gross (1,200.00 net).\nNothing higher was tested.")
   expect text.contains("No date is risky in any run.")
+}
+
+// A made-up forecast for the certain plan's months. No two of its columns are alike, so a figure
+// that's printed in the wrong place shows.
+fn varied_forecast() -> Forecast {
+  var days = List.filled(89, DayRisk {})
+  days[4] = DayRisk { short_runs: 2, newly_short_runs: 2 }   // February 5
+  days[19] = DayRisk { short_runs: 3, newly_short_runs: 3 }  // February 20
+  days[27] = DayRisk { short_runs: 3, newly_short_runs: 1 }  // February 28, which ties with it
+  days[32] = DayRisk { short_runs: 7, newly_short_runs: 4 }  // March 5, when just 5% have dipped
+  days[37] = DayRisk { short_runs: 5, newly_short_runs: 1 }  // March 10
+  days[58] = DayRisk { short_runs: 2, newly_short_runs: 2 }  // March 31
+  days[59] = DayRisk { short_runs: 3, newly_short_runs: 1 }  // April 1
+  days[88] = DayRisk { short_runs: 9, newly_short_runs: 8 }  // April 30
+
+  declines: List<Euros> = [0, 150, 300]
+  months = declines.map(decline => MonthOutlook {
+    lowest: Range { bad: 600 - decline, median: 2000 - decline, good: 4000 - decline },
+    closing: Range { bad: 900 - decline, median: 3000 - decline, good: 5000 - decline },
+  })
+
+  trials = List.filled_by(16, steps => PayTrial {
+    gross: Euros(100 * steps),
+    short_runs: 2 + 2 * steps,
+    median_closing: Euros(6100 - 340 * steps),
+  })
+
+  worst = LowPoint { balance: -12.34, run: 137, day: 58 }
+  Forecast { runs: 200, months, days, worst, trials, sustainable: trials[4] }
+}
+
+test "the whole report, for runs that differ" {
+  expect render(Simulation(certain_plan(), 4), varied_forecast()) == expected_varied_report
+}
+
+fn verdict_at(risk_limit_percent: Percent) -> Text {
+  simulation = Simulation(Plan { ..certain_plan(), risk_limit_percent }, 1)
+  render(simulation, varied_forecast()).lines()[4]
+}
+
+test verdict_at {
+  0     => "The risk passes your limit of 0.00% on 2027-02-05."
+  1     => "The risk passes your limit of 1.00% on 2027-02-20."
+  4.99  => "The risk passes your limit of 4.99% on 2027-03-05."
+  5     => "The risk passes your limit of 5.00% on 2027-03-10."
+  10.99 => "The risk passes your limit of 10.99% on 2027-04-30."
+  11    => "That's within your limit of 11.00%."
 }
