@@ -20,6 +20,18 @@ test "a run that recovers still counts as short" {
   expect forecast.sustainable == PayTrial { gross: 750, short_runs: 0, median_closing: 2477 }
 }
 
+test "cash that's exactly at the floor isn't short, and a cent less is" {
+  // The lowest balance is 212, on the last day.
+  at_floor = make_forecast(Simulation(Plan { ..certain_plan(), floor: 212 }, 1), 3)
+  expect at_floor.days == List.filled(89, DayRisk {})
+  expect at_floor.sustainable?.gross == 1000
+
+  below = make_forecast(Simulation(Plan { ..certain_plan(), floor: 212.01 }, 1), 3)
+  expect below.days[..88].all(risk => risk == DayRisk {})
+  expect below.days[88] == DayRisk { short_runs: 3, newly_short_runs: 3 }
+  expect below.sustainable?.gross == 750
+}
+
 test "the risk is near the one that's worked out by hand" {
   // Cash dips only if invoice 7 comes after February's pay, which one delay in four does.
   var plan = Plan { ..certain_plan(), months: 1, floor: 1000 }

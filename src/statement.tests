@@ -1,3 +1,4 @@
+import ./money { Balance }
 import ./samples { certain_plan }
 
 test "a replay shows a lost contract and unfinished work, and no invoice for either" {
@@ -8,4 +9,24 @@ test "a replay shows a lost contract and unfinished work, and no invoice for eit
   expect text.contains("Audit     not won\n")
   expect text.contains("Website   did 18 of 19 days  2027-02-01    2027-04-20\n")
   expect not text.contains("Kask: Audit") and not text.contains("Tamm: Website")
+}
+
+// The dates that are marked short. Cash opens at 2,000, and its two lowest balances are 272
+// and 212.
+fn short_dates(floor: Balance) -> Text {
+  lines = render(Simulation(Plan { ..certain_plan(), floor }, 1), 1).lines()
+  lines.filter(line => line.ends_with("short")).map(line => line[5..10]).join(" ")
+}
+
+test short_dates {
+  212    => ""
+  212.01 => "04-30"
+  272    => "04-30"
+  272.01 => "03-20 04-30"
+}
+
+test "opening cash is marked short only below the floor" {
+  expect render(Simulation(Plan { ..certain_plan(), floor: 2000 }, 1), 1).contains(" 2,000.00\n")
+  expect render(Simulation(Plan { ..certain_plan(), floor: 2000.01 }, 1), 1)
+    .contains(" 2,000.00  short\n")
 }
