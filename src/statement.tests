@@ -11,6 +11,17 @@ test "a replay shows a lost contract and unfinished work, and no invoice for eit
   expect not text.contains("Kask: Audit") and not text.contains("Tamm: Website")
 }
 
+test "an invoice and its payment name their own contract, though an earlier one was lost" {
+  var plan = certain_plan()
+  plan.contracts.reverse()
+  plan.contracts[0].chance_percent = 0
+  text = render(Simulation(plan, 1), 1)
+  expect text.contains("Website   not won\nAudit     did 4 of 4 days")
+  expect text.contains("Kask: Audit, 4 days  2027-02-28  2027-03-14  2027-03-24  2,480.00\n")
+  expect text.contains("2027-03-24  Kask: Audit, 4 days  2,480.00  2,752.00\n")
+  expect not text.contains("Tamm: Website")
+}
+
 // The dates that are marked short. Cash opens at 2,000, and its two lowest balances are 272
 // and 212.
 fn short_dates(floor: Balance) -> Text {
