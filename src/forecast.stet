@@ -3,7 +3,9 @@ import parallel
 import ./calendar { Day, Month }
 import ./ledger { Ledger }
 import ./money { Euros }
-import ./pay_trials { PayTrial, allowed_short_runs, highest_sustainable, pays_to_test }
+import ./pay_trials {
+  PayTrial, allowed_short_runs, are_pays_asked_for, highest_sustainable, pays_to_test,
+}
 import ./payroll { Payslip, payslip }
 import ./simulation { Simulation }
 
@@ -44,6 +46,8 @@ pub fn Forecast.riskiest_day(self, month: Month) -> Day? {
 }
 
 pub fn make_forecast(simulation: Simulation, runs: RunCount) -> Forecast uses nothing {
+  claim are_pays_asked_for(result.trials.map(trial => trial.gross), simulation.plan.pay)
+
   // The pay that's advised is within the owner's limit, and no higher tested pay is.
   spec limit = runs * simulation.plan.risk_limit_percent.units
   claim if result.sustainable is some(best) {

@@ -45,6 +45,10 @@ test "a forecast is what its runs add up to, played one at a time" (seed: Int) {
   forecast = make_forecast(simulation, 21)
   ledgers = List.filled_by(21, index => simulation.play(index + 1).ledger)
 
+  var pays = List.filled_by(9, steps => Euros(750 * steps))
+  pays.push_unique(plan.pay.gross)
+  expect forecast.trials.map(trial => trial.gross) == pays.sorted()
+
   var best: PayTrial? = none, short_runs_before = 0
   for trial in forecast.trials {
     pay = payslip(trial.gross, plan.payroll_taxes)
