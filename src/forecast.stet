@@ -45,8 +45,30 @@ pub fn Forecast.riskiest_day(self, month: Month) -> Day? {
   if most == 0 { none } else { month.first_day + try counts.find(most) }
 }
 
+// A claim can only count calls whose result is optional. To a proof, this is none for a run that
+// doesn't finish, and then no forecast is made.
+fn played_ledger(simulation: Simulation, run: Int) -> Ledger? { simulation.play(run).ledger }
+
+// How many of the runs numbered from `first` up to `end` dip below the floor at this pay.
+spec fn short_run_count(simulation: Simulation, first: Size, end: Size, pay: Payslip) -> Int {
+  range_list(first, end).count(
+    run => played_ledger(simulation, run) is some(ledger)
+      and ledger.dips_below(pay, simulation.plan.floor)
+  )
+}
+
 pub fn make_forecast(simulation: Simulation, runs: RunCount) -> Forecast uses nothing {
+  // Each pay that the plan asks for is tried on every run.
+  claim result.runs == runs
   claim are_pays_asked_for(result.trials.map(trial => trial.gross), simulation.plan.pay)
+  claim every trial in result.trials {
+    trial.short_runs == short_run_count(
+      simulation,
+      1,
+      runs + 1,
+      payslip(trial.gross, simulation.plan.payroll_taxes),
+    )
+  }
 
   // The pay that's advised is within the owner's limit, and no higher tested pay is.
   spec limit = runs * simulation.plan.risk_limit_percent.units
@@ -63,17 +85,7 @@ pub fn make_forecast(simulation: Simulation, runs: RunCount) -> Forecast uses no
   plan = simulation.plan
   planned = payslip(plan.pay.gross, plan.payroll_taxes)
   tested = pays_to_test(plan.pay).map(gross => payslip(gross, plan.payroll_taxes))
-  tally = parallel.fold(
-    runs,
-    16,
-    Tally(simulation, tested.size),
-    (edit part, index) => {
-      ledger = simulation.play(index + 1).ledger
-      part.add_balances(simulation, index + 1, ledger, planned)
-      part.add_shortfalls(ledger, tested, plan.floor)
-    },
-    (edit sum, take part) => sum.merge(part),
-  )
+  tally = tally_in_parallel(simulation, runs, planned, tested)
 
   months = parallel.filled_by(simulation.months.size, month => MonthOutlook {
     lowest: range_of(tally.month_lows[month]),
@@ -124,7 +136,80 @@ fn Tally.new(simulation: Simulation, pay_count: Size) -> Tally {
   }
 }
 
+spec fn Tally.counts_runs(
+  self,
+  simulation: Simulation,
+  first: Size,
+  end: Size,
+  tested: [Payslip],
+) -> Bool {
+  @short_runs_by_pay.size == tested.size and every at, pay in tested {
+    @short_runs_by_pay[at] == short_run_count(simulation, first, end, pay)
+  }
+}
+
+const batch_count = 16
+
+fn first_run_of(batch: Size, runs: RunCount) -> Size { 1 + runs * batch / batch_count }
+
+// This does what `parallel.fold` would, in a way that a proof can follow.
+fn tally_in_parallel(
+  simulation: Simulation,
+  runs: RunCount,
+  planned: Payslip,
+  tested: [Payslip],
+) -> Tally {
+  claim result.counts_runs(simulation, 1, runs + 1, tested)
+
+  batches = parallel.filled_by(batch_count, batch => {
+    tally_runs(
+      simulation,
+      first_run_of(batch, runs),
+      first_run_of(batch + 1, runs),
+      planned,
+      tested,
+    )
+  })
+
+  var tally = Tally(simulation, tested.size)
+  for batch, later in take batches {
+    invariant tally.counts_runs(simulation, 1, first_run_of(batch, runs), tested)
+
+    tally.merge(later)
+  }
+
+  tally
+}
+
+fn tally_runs(
+  simulation: Simulation,
+  first: Size,
+  end: Size,
+  planned: Payslip,
+  tested: [Payslip],
+) -> Tally {
+  require first <= end
+  claim result.counts_runs(simulation, first, end, tested)
+
+  var tally = Tally(simulation, tested.size)
+  for run in first..end {
+    invariant tally.counts_runs(simulation, first, run, tested)
+
+    ledger = simulation.play(run).ledger
+    tally.add_balances(simulation, run, ledger, planned)
+    tally.add_shortfalls(ledger, tested, simulation.plan.floor)
+  }
+
+  tally
+}
+
 fn Tally.add_shortfalls(edit self, ledger: Ledger, tested: [Payslip], floor: Euros) {
+  require @short_runs_by_pay.size == tested.size
+  claim every at, pay in tested {
+    @short_runs_by_pay[at]
+      == (old @short_runs_by_pay)[at] + if ledger.dips_below(pay, floor) { 1 } else { 0 }
+  }
+
   for at, pay in tested {
     if ledger.falls_short(pay, floor) { @short_runs_by_pay[at] += 1 }
   }
@@ -156,6 +241,11 @@ fn Tally.note_low(edit self, point: LowPoint) {
 }
 
 fn Tally.merge(edit self, later: Tally) {
+  require @short_runs_by_pay.size == later.short_runs_by_pay.size
+  claim every at, count in later.short_runs_by_pay {
+    @short_runs_by_pay[at] == (old @short_runs_by_pay)[at] + count
+  }
+
   for at, count in later.short_runs_by_pay { @short_runs_by_pay[at] += count }
   for day, risk in later.days {
     @days[day].short_runs += risk.short_runs

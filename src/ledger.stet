@@ -90,9 +90,13 @@ pub fn Ledger.closing(self, pay: Payslip) -> Euros {
   @balances(pay).last() else @opening
 }
 
+// Any dip counts, whatever comes after it, and so does starting below the floor.
+pub spec fn Ledger.dips_below(self, pay: Payslip, floor: Euros) -> Bool {
+  any count in 0..=@entries.size { @balance_after(count, pay) < floor }
+}
+
 pub fn Ledger.falls_short(self, pay: Payslip, floor: Euros) -> Bool {
-  // Any dip counts, whatever comes after it, and so does starting below the floor.
-  claim result == any count in 0..=@entries.size { @balance_after(count, pay) < floor }
+  claim result == @dips_below(pay, floor)
 
   var balance = @opening
   for at, entry in @entries {
