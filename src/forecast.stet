@@ -1,7 +1,7 @@
 // Plays many runs, and sums them up as cash ranges, risky days and a trial of each pay.
 import parallel
 import ./calendar { Day, Month }
-import ./ledger { Ledger }
+import ./ledger { DayBalance, Ledger, daily_lows_show_every_dip }
 import ./money { Euros }
 import ./pay_trials {
   PayTrial, allowed_short_runs, are_pays_asked_for, highest_sustainable, pays_to_test,
@@ -20,6 +20,9 @@ pub data MonthOutlook { lowest: Range, closing: Range }
 // How many runs are below the floor at some point in a day, and how many for the first time.
 pub data DayRisk { short_runs: Int = 0, newly_short_runs: Int = 0 }
 
+// The runs that dip on any of these days, which begin with the forecast's first.
+spec fn ever_short(days: [DayRisk]) -> Int { days.sum(risk => risk.newly_short_runs) }
+
 pub data LowPoint { balance: Euros, run: Int, day: Day }
 
 // `months`, `days` and `worst` are for the planned pay.
@@ -34,6 +37,8 @@ pub data Forecast {
 
 // The runs that have dipped on or before this day, whether or not they've recovered.
 pub fn Forecast.short_runs_by(self, day: Day) -> Int {
+  claim result == ever_short(@days[..=day])
+
   @days[..=day].sum(risk => risk.newly_short_runs)
 }
 
@@ -57,6 +62,26 @@ spec fn short_run_count(simulation: Simulation, first: Size, end: Size, pay: Pay
   )
 }
 
+// Whether `risk` counts those of the runs that are short on this day, and those that weren't
+// before.
+spec fn is_risk_on(
+  day: Day,
+  risk: DayRisk,
+  simulation: Simulation,
+  first: Size,
+  end: Size,
+  pay: Payslip,
+) -> Bool {
+  floor = simulation.plan.floor
+  risk.short_runs == range_list(first, end).count(
+    run => played_ledger(simulation, run) is some(ledger) and ledger.is_short_on(day, pay, floor)
+  )
+    and risk.newly_short_runs == range_list(first, end).count(
+      run => played_ledger(simulation, run) is some(ledger)
+        and ledger.first_dips_on(day, pay, floor)
+    )
+}
+
 pub fn make_forecast(simulation: Simulation, runs: RunCount) -> Forecast uses nothing {
   // Each pay that the plan asks for is tried on every run.
   claim result.runs == runs
@@ -68,6 +93,14 @@ pub fn make_forecast(simulation: Simulation, runs: RunCount) -> Forecast uses no
       runs + 1,
       payslip(trial.gross, simulation.plan.payroll_taxes),
     )
+  }
+
+  // The headline risk and the risky dates count the same runs, at the planned pay.
+  spec planned_pay = payslip(simulation.plan.pay.gross, simulation.plan.payroll_taxes)
+  claim ever_short(result.days) == short_run_count(simulation, 1, runs + 1, planned_pay)
+  claim result.days.size == simulation.calendar.day_count()
+  claim every day, risk in result.days {
+    is_risk_on(day, risk, simulation, 1, runs + 1, planned_pay)
   }
 
   // The pay that's advised is within the owner's limit, and no higher tested pay is.
@@ -136,16 +169,25 @@ fn Tally.new(simulation: Simulation, pay_count: Size) -> Tally {
   }
 }
 
+spec fn one_if(condition: Bool) -> Int {
+  if condition { 1 } else { 0 }
+}
+
 spec fn Tally.counts_runs(
   self,
   simulation: Simulation,
   first: Size,
   end: Size,
+  planned: Payslip,
   tested: [Payslip],
 ) -> Bool {
-  @short_runs_by_pay.size == tested.size and every at, pay in tested {
-    @short_runs_by_pay[at] == short_run_count(simulation, first, end, pay)
-  }
+  @days.size == simulation.calendar.day_count()
+    and (every day, risk in @days { is_risk_on(day, risk, simulation, first, end, planned) })
+    and ever_short(@days) == short_run_count(simulation, first, end, planned)
+    and @short_runs_by_pay.size == tested.size
+    and every at, pay in tested {
+      @short_runs_by_pay[at] == short_run_count(simulation, first, end, pay)
+    }
 }
 
 const batch_count = 16
@@ -159,7 +201,7 @@ fn tally_in_parallel(
   planned: Payslip,
   tested: [Payslip],
 ) -> Tally {
-  claim result.counts_runs(simulation, 1, runs + 1, tested)
+  claim result.counts_runs(simulation, 1, runs + 1, planned, tested)
 
   batches = parallel.filled_by(batch_count, batch => {
     tally_runs(
@@ -173,7 +215,7 @@ fn tally_in_parallel(
 
   var tally = Tally(simulation, tested.size)
   for batch, later in take batches {
-    invariant tally.counts_runs(simulation, 1, first_run_of(batch, runs), tested)
+    invariant tally.counts_runs(simulation, 1, first_run_of(batch, runs), planned, tested)
 
     tally.merge(later)
   }
@@ -189,11 +231,11 @@ fn tally_runs(
   tested: [Payslip],
 ) -> Tally {
   require first <= end
-  claim result.counts_runs(simulation, first, end, tested)
+  claim result.counts_runs(simulation, first, end, planned, tested)
 
   var tally = Tally(simulation, tested.size)
   for run in first..end {
-    invariant tally.counts_runs(simulation, first, run, tested)
+    invariant tally.counts_runs(simulation, first, run, planned, tested)
 
     ledger = simulation.play(run).ledger
     tally.add_balances(simulation, run, ledger, planned)
@@ -206,8 +248,7 @@ fn tally_runs(
 fn Tally.add_shortfalls(edit self, ledger: Ledger, tested: [Payslip], floor: Euros) {
   require @short_runs_by_pay.size == tested.size
   claim every at, pay in tested {
-    @short_runs_by_pay[at]
-      == (old @short_runs_by_pay)[at] + if ledger.dips_below(pay, floor) { 1 } else { 0 }
+    @short_runs_by_pay[at] == (old @short_runs_by_pay)[at] + one_if(ledger.dips_below(pay, floor))
   }
 
   for at, pay in tested {
@@ -216,21 +257,50 @@ fn Tally.add_shortfalls(edit self, ledger: Ledger, tested: [Payslip], floor: Eur
 }
 
 fn Tally.add_balances(edit self, simulation: Simulation, run: Int, ledger: Ledger, pay: Payslip) {
-  balances = ledger.daily_balances(pay, @days.size)
-  var has_dipped = false
-  for day, balance in balances {
-    @note_low(LowPoint { balance: balance.lowest, run, day })
-    if balance.lowest >= simulation.plan.floor { continue }
-    @days[day].short_runs += 1
-    if not has_dipped { @days[day].newly_short_runs += 1 }
-    has_dipped = true
+  require not @days.is_empty()
+  spec floor = simulation.plan.floor
+  claim @days.size == old @days.size and every day, risk in @days {
+    risk.short_runs == (old @days)[day].short_runs + one_if(ledger.is_short_on(day, pay, floor))
+      and risk.newly_short_runs
+        == (old @days)[day].newly_short_runs + one_if(ledger.first_dips_on(day, pay, floor))
   }
+
+  claim ever_short(@days) == ever_short(old @days) + one_if(ledger.dips_below(pay, floor))
+
+  balances = ledger.daily_balances(pay, @days.size)
+  proof daily_lows_show_every_dip(ledger, pay, floor, balances)
+  add_short_days(edit @days, balances, simulation.plan.floor)
+  for day, balance in balances { @note_low(LowPoint { balance: balance.lowest, run, day }) }
 
   for at, month in simulation.months {
     lowest_day = balances[month.first_day..=month.last_day].min_by(balance => balance.lowest)
       else panic("a month has at least one day")
     @month_lows[at].push(lowest_day.lowest)
     @month_closings[at].push(balances[month.last_day].closing)
+  }
+}
+
+fn add_short_days(edit days: [DayRisk], balances: [DayBalance], floor: Euros) {
+  require days.size == balances.size
+  claim every day, risk in days {
+    is_short = balances[day].lowest < floor
+    is_first = every earlier in 0..day { balances[earlier].lowest >= floor }
+    risk.short_runs == (old days)[day].short_runs + one_if(is_short)
+      and risk.newly_short_runs == (old days)[day].newly_short_runs + one_if(is_short and is_first)
+  }
+
+  claim ever_short(days)
+    == ever_short(old days) + one_if(any day in 0..balances.size { balances[day].lowest < floor })
+
+  var has_dipped = false
+  for day, balance in balances {
+    invariant has_dipped == any earlier in 0..day { balances[earlier].lowest < floor }
+    invariant ever_short(days) == ever_short(old days) + one_if(has_dipped)
+
+    if balance.lowest >= floor { continue }
+    days[day].short_runs += 1
+    if not has_dipped { days[day].newly_short_runs += 1 }
+    has_dipped = true
   }
 }
 
@@ -241,10 +311,17 @@ fn Tally.note_low(edit self, point: LowPoint) {
 }
 
 fn Tally.merge(edit self, later: Tally) {
-  require @short_runs_by_pay.size == later.short_runs_by_pay.size
+  require @short_runs_by_pay.size == later.short_runs_by_pay.size, @days.size == later.days.size
   claim every at, count in later.short_runs_by_pay {
     @short_runs_by_pay[at] == (old @short_runs_by_pay)[at] + count
   }
+
+  claim @days.size == old @days.size and every day, risk in later.days {
+    @days[day].short_runs == (old @days)[day].short_runs + risk.short_runs
+      and @days[day].newly_short_runs == (old @days)[day].newly_short_runs + risk.newly_short_runs
+  }
+
+  claim ever_short(@days) == ever_short(old @days) + ever_short(later.days)
 
   for at, count in later.short_runs_by_pay { @short_runs_by_pay[at] += count }
   for day, risk in later.days {

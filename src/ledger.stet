@@ -122,6 +122,49 @@ pub spec fn Ledger.is_balance_on(self, day: Day, pay: Payslip, found: DayBalance
     and (any count in first..=last { found.lowest == @balance_after(count, pay) })
 }
 
+// Whether cash is below the floor as the day begins, or after any of its entries.
+pub spec fn Ledger.is_short_on(self, day: Day, pay: Payslip, floor: Euros) -> Bool {
+  any count in @count_before(day)..=@count_before(day + 1) { @balance_after(count, pay) < floor }
+}
+
+pub spec fn Ledger.first_dips_on(self, day: Day, pay: Payslip, floor: Euros) -> Bool {
+  @is_short_on(day, pay, floor)
+    and every earlier in 0..day { not @is_short_on(earlier, pay, floor) }
+}
+
+// No dip falls between two days, so the days' lows tell the same story as `falls_short`.
+pub proof fn daily_lows_show_every_dip(
+  ledger: Ledger,
+  pay: Payslip,
+  floor: Euros,
+  days: [DayBalance],
+) {
+  require days.size > 0, every entry in ledger.entries { 0 <= entry.day < days.size }
+  require every day in 0..days.size { ledger.is_balance_on(day, pay, days[day]) }
+  claim every day in 0..days.size {
+    ledger.is_short_on(day, pay, floor) == (days[day].lowest < floor)
+  }
+
+  claim ledger.dips_below(pay, floor) == any day in 0..days.size { days[day].lowest < floor }
+
+  each_balance_has_a_day(ledger, pay, floor, days.size)
+}
+
+proof fn each_balance_has_a_day(ledger: Ledger, pay: Payslip, floor: Euros, end: Int) {
+  require end > 0
+  claim if (any count in ledger.count_before(0)..=ledger.count_before(end) {
+    ledger.balance_after(count, pay) < floor
+  }) {
+    any day in 0..end { ledger.is_short_on(day, pay, floor) }
+  }
+
+  if end > 1 { each_balance_has_a_day(ledger, pay, floor, end - 1) }
+  prove ledger.is_short_on(end - 1, pay, floor)
+    or every count in ledger.count_before(end - 1)..=ledger.count_before(end) {
+      ledger.balance_after(count, pay) >= floor
+    }
+}
+
 pub fn Ledger.daily_balances(self, pay: Payslip, day_count: Size) -> List<DayBalance> {
   require @entries.all(entry => 0 <= entry.day < day_count)
   claim result.size == day_count
