@@ -1,4 +1,6 @@
 // Plays many runs, and sums them up as cash ranges, risky days and a trial of each pay.
+part tally
+
 import parallel
 import ./calendar { Day, Month }
 import ./ledger { DayBalance, Ledger, daily_lows_show_every_dip }
@@ -149,187 +151,4 @@ fn range_of(balances: [Euros]) -> Range {
 // The lowest value that at least this percent of the values are at or below.
 fn percentile(sorted: [Euros], percent: Int) -> Euros {
   sorted[(sorted.size * percent).ceil_div(100) - 1]
-}
-
-// What's kept of the runs that have been played.
-type Tally {
-  short_runs_by_pay: List<Int>,
-  days: List<DayRisk>,
-  month_lows: List<List<Euros>>,
-  month_closings: List<List<Euros>>,
-  worst: LowPoint? = none,
-}
-
-fn Tally.new(simulation: Simulation, pay_count: Size) -> Tally {
-  Tally {
-    short_runs_by_pay: List.filled(pay_count, 0),
-    days: List.filled(simulation.calendar.day_count(), DayRisk {}),
-    month_lows: List.filled(simulation.months.size, List<Euros>()),
-    month_closings: List.filled(simulation.months.size, List<Euros>()),
-  }
-}
-
-spec fn one_if(condition: Bool) -> Int {
-  if condition { 1 } else { 0 }
-}
-
-spec fn Tally.counts_runs(
-  self,
-  simulation: Simulation,
-  first: Size,
-  end: Size,
-  planned: Payslip,
-  tested: [Payslip],
-) -> Bool {
-  @days.size == simulation.calendar.day_count()
-    and (every day, risk in @days { is_risk_on(day, risk, simulation, first, end, planned) })
-    and ever_short(@days) == short_run_count(simulation, first, end, planned)
-    and @short_runs_by_pay.size == tested.size
-    and every at, pay in tested {
-      @short_runs_by_pay[at] == short_run_count(simulation, first, end, pay)
-    }
-}
-
-const batch_count = 16
-
-fn first_run_of(batch: Size, runs: RunCount) -> Size { 1 + runs * batch / batch_count }
-
-// This does what `parallel.fold` would, in a way that a proof can follow.
-fn tally_in_parallel(
-  simulation: Simulation,
-  runs: RunCount,
-  planned: Payslip,
-  tested: [Payslip],
-) -> Tally {
-  claim result.counts_runs(simulation, 1, runs + 1, planned, tested)
-
-  batches = parallel.filled_by(batch_count, batch => {
-    tally_runs(
-      simulation,
-      first_run_of(batch, runs),
-      first_run_of(batch + 1, runs),
-      planned,
-      tested,
-    )
-  })
-
-  var tally = Tally(simulation, tested.size)
-  for batch, later in take batches {
-    invariant tally.counts_runs(simulation, 1, first_run_of(batch, runs), planned, tested)
-
-    tally.merge(later)
-  }
-
-  tally
-}
-
-fn tally_runs(
-  simulation: Simulation,
-  first: Size,
-  end: Size,
-  planned: Payslip,
-  tested: [Payslip],
-) -> Tally {
-  require first <= end
-  claim result.counts_runs(simulation, first, end, planned, tested)
-
-  var tally = Tally(simulation, tested.size)
-  for run in first..end {
-    invariant tally.counts_runs(simulation, first, run, planned, tested)
-
-    ledger = simulation.play(run).ledger
-    tally.add_balances(simulation, run, ledger, planned)
-    tally.add_shortfalls(ledger, tested, simulation.plan.floor)
-  }
-
-  tally
-}
-
-fn Tally.add_shortfalls(edit self, ledger: Ledger, tested: [Payslip], floor: Euros) {
-  require @short_runs_by_pay.size == tested.size
-  claim every at, pay in tested {
-    @short_runs_by_pay[at] == (old @short_runs_by_pay)[at] + one_if(ledger.dips_below(pay, floor))
-  }
-
-  for at, pay in tested {
-    if ledger.falls_short(pay, floor) { @short_runs_by_pay[at] += 1 }
-  }
-}
-
-fn Tally.add_balances(edit self, simulation: Simulation, run: Int, ledger: Ledger, pay: Payslip) {
-  require not @days.is_empty()
-  spec floor = simulation.plan.floor
-  claim @days.size == old @days.size and every day, risk in @days {
-    risk.short_runs == (old @days)[day].short_runs + one_if(ledger.is_short_on(day, pay, floor))
-      and risk.newly_short_runs
-        == (old @days)[day].newly_short_runs + one_if(ledger.first_dips_on(day, pay, floor))
-  }
-
-  claim ever_short(@days) == ever_short(old @days) + one_if(ledger.dips_below(pay, floor))
-
-  balances = ledger.daily_balances(pay, @days.size)
-  proof daily_lows_show_every_dip(ledger, pay, floor, balances)
-  add_short_days(edit @days, balances, simulation.plan.floor)
-  for day, balance in balances { @note_low(LowPoint { balance: balance.lowest, run, day }) }
-
-  for at, month in simulation.months {
-    lowest_day = balances[month.first_day..=month.last_day].min_by(balance => balance.lowest)
-      else panic("a month has at least one day")
-    @month_lows[at].push(lowest_day.lowest)
-    @month_closings[at].push(balances[month.last_day].closing)
-  }
-}
-
-fn add_short_days(edit days: [DayRisk], balances: [DayBalance], floor: Euros) {
-  require days.size == balances.size
-  claim every day, risk in days {
-    is_short = balances[day].lowest < floor
-    is_first = every earlier in 0..day { balances[earlier].lowest >= floor }
-    risk.short_runs == (old days)[day].short_runs + one_if(is_short)
-      and risk.newly_short_runs == (old days)[day].newly_short_runs + one_if(is_short and is_first)
-  }
-
-  claim ever_short(days)
-    == ever_short(old days) + one_if(any day in 0..balances.size { balances[day].lowest < floor })
-
-  var has_dipped = false
-  for day, balance in balances {
-    invariant has_dipped == any earlier in 0..day { balances[earlier].lowest < floor }
-    invariant ever_short(days) == ever_short(old days) + one_if(has_dipped)
-
-    if balance.lowest >= floor { continue }
-    days[day].short_runs += 1
-    if not has_dipped { days[day].newly_short_runs += 1 }
-    has_dipped = true
-  }
-}
-
-// A tie goes to the earlier run, and then the earlier day.
-fn Tally.note_low(edit self, point: LowPoint) {
-  if @worst is some(worst) and worst.balance <= point.balance { return }
-  @worst = point
-}
-
-fn Tally.merge(edit self, later: Tally) {
-  require @short_runs_by_pay.size == later.short_runs_by_pay.size, @days.size == later.days.size
-  claim every at, count in later.short_runs_by_pay {
-    @short_runs_by_pay[at] == (old @short_runs_by_pay)[at] + count
-  }
-
-  claim @days.size == old @days.size and every day, risk in later.days {
-    @days[day].short_runs == (old @days)[day].short_runs + risk.short_runs
-      and @days[day].newly_short_runs == (old @days)[day].newly_short_runs + risk.newly_short_runs
-  }
-
-  claim ever_short(@days) == ever_short(old @days) + ever_short(later.days)
-
-  for at, count in later.short_runs_by_pay { @short_runs_by_pay[at] += count }
-  for day, risk in later.days {
-    @days[day].short_runs += risk.short_runs
-    @days[day].newly_short_runs += risk.newly_short_runs
-  }
-
-  for month, lows in later.month_lows { @month_lows[month].extend(lows) }
-  for month, closings in later.month_closings { @month_closings[month].extend(closings) }
-  if later.worst is some(point) { @note_low(point) }
 }
