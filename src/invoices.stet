@@ -4,7 +4,7 @@ import ./billing { Charge, charges_for, is_earned, is_for_work_done }
 import ./calendar { Calendar, Day }
 import ./lateness { draw_payment_day }
 import ./ledger { Entry }
-import ./money { Euros, percent_of }
+import ./money { Euros, is_percent_of, percent_of }
 import ./plan { Client, OpenInvoice, Plan }
 import ./work { Job }
 
@@ -47,6 +47,24 @@ pub spec fn bills_no_day_twice(invoices: [Invoice]) -> Bool {
   }
 }
 
+// The total is the price and its VAT, at the client's own rate if it has one.
+pub spec fn is_on_terms_of(invoice: Invoice, charge: Charge, client: Client, plan: Plan) -> Bool {
+  is_percent_of(invoice.total - charge.net, charge.net, client.vat_percent else plan.vat.percent)
+    and invoice.due == charge.issued + client.terms_days
+}
+
+// Each invoice for new work is on the terms of the client that its contract names.
+pub spec fn bills_on_clients_terms(invoices: [Invoice], jobs: [Job], plan: Plan) -> Bool {
+  every invoice in invoices {
+    if invoice.origin is :work(position, charge) {
+      jobs.get(position) is some(job)
+        and plan.contracts.get(job.contract) is some(contract)
+        and plan.clients.first_where(each => each.name == contract.client) is some(client)
+        and is_on_terms_of(invoice, charge, client, plan)
+    }
+  }
+}
+
 // Lists the open invoices and those for new work, and draws the day that each is paid.
 pub fn draw_invoices(
   plan: Plan,
@@ -57,6 +75,7 @@ pub fn draw_invoices(
 ) -> List<Invoice> {
   claim lists_open_once(result, plan.invoices)
   claim bills_only_work_done(result, jobs, diary) and bills_no_day_twice(result)
+  claim bills_on_clients_terms(result, jobs, plan)
 
   var invoices = List<Invoice>()
   for position, open in plan.invoices {
@@ -91,6 +110,7 @@ fn draw_job_invoices(
   claim result.size == charges.size
   claim every at, invoice in result {
     invoice.origin == :work(job, charges[at])
+      and is_on_terms_of(invoice, charges[at], client, plan)
       and if invoice.paid is some(day) { charges[at].issued <= day }
   }
 

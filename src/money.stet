@@ -11,12 +11,15 @@ pub type Balance = Euros where -1_000_000_000 <= it <= 1_000_000_000
 pub type Hundredths = Decimal(2)
 pub type Percent = Hundredths where 0 <= it <= 100
 
+// The share is the nearest cent, and half a cent goes up.
+pub spec fn is_percent_of(share: Euros, amount: Euros, rate: Percent) -> Bool {
+  -5_000 < share.units * 10_000 - amount.units * rate.units <= 5_000
+}
+
 pub fn percent_of(amount: Euros, rate: Percent) -> Euros {
   require amount >= 0
   claim 0 <= result <= amount
-
-  // The result is the nearest cent, and half a cent goes up.
-  claim -5_000 < result.units * 10_000 - amount.units * rate.units <= 5_000
+  claim is_percent_of(result, amount, rate)
 
   amount.mul_div(rate.units, 10_000, :half_up) else panic("a share is no more than the whole")
 }

@@ -2,8 +2,8 @@
 import random
 import ./calendar { Calendar, Month }
 import ./invoices {
-  Invoice, bills_no_day_twice, bills_only_work_done, draw_invoices, lists_open_once, pays_each_once,
-  receipts, receipts_match,
+  Invoice, bills_no_day_twice, bills_on_clients_terms, bills_only_work_done, draw_invoices,
+  lists_open_once, pays_each_once, receipts, receipts_match,
 }
 import ./ledger { Entry, Ledger, is_outgoing }
 import ./outgoings { VatItem }
@@ -51,6 +51,9 @@ pub fn Simulation.play(self, number: Int) -> Run uses nothing {
   // Work is billed only after it's done, and only once.
   claim bills_only_work_done(result.invoices, result.jobs, result.diary)
   claim bills_no_day_twice(result.invoices)
+
+  // Its invoice is for the price that was earned, and the VAT on that.
+  claim bills_on_clients_terms(result.invoices, result.jobs, @plan)
 
   // Only working days are sold, and only to a job that's under way.
   claim every day, sold in result.diary {
