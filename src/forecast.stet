@@ -3,6 +3,7 @@ part tally
 
 import parallel
 import ./calendar { Day, Month }
+import ./counting { one_if }
 import ./ledger { DayBalance, Ledger, daily_lows_show_every_dip }
 import ./money { Euros }
 import ./pay_trials {

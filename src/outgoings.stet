@@ -1,33 +1,125 @@
 // What leaves the account, and when.
 import time { Date }
-import ./calendar { Calendar, Day, DayOfMonth }
+import ./calendar { Calendar, Day, DayOfMonth, Month, day_matches_date, month_number }
+import ./counting { one_if }
+import ./dues {
+  first_paid_month, is_bill_due, is_planned, is_settled_on, pays_as_planned, periods_until,
+}
 import ./ledger { Entry, is_outgoing }
 import ./money { Euros }
 import ./plan { Bill, Plan }
 
 // The entries that are the same in every run.
 pub fn fixed_entries(plan: Plan, calendar: Calendar) -> List<Entry> {
-  claim every entry in result { is_outgoing(entry) }
+  claim every entry in result { is_outgoing(entry) and entry.movement is not :vat(_) }
+  claim pays_as_planned(result, plan, calendar)
+
+  earlier_tax_entries(plan, calendar) + bill_entries(plan, calendar) + pay_entries(plan, calendar)
+}
+
+fn earlier_tax_entries(plan: Plan, calendar: Calendar) -> List<Entry> {
+  claim every entry: Entry {
+    result.count_of(entry)
+      == one_if(entry.movement is :earlier_tax(_, _) and is_planned(entry, plan, calendar))
+  }
 
   var entries = List<Entry>()
   for position, tax in plan.taxes_owed {
+    invariant every entry: Entry {
+      is_done = entry.movement is :earlier_tax(at, _) and at < position
+      entries.count_of(entry) == one_if(is_done and is_planned(entry, plan, calendar))
+    }
+
     day = day_to_settle(tax.due, calendar) else continue
     entries.push(Entry { day, movement: :earlier_tax(position, tax.amount) })
   }
 
+  entries
+}
+
+fn bill_entries(plan: Plan, calendar: Calendar) -> List<Entry> {
+  claim every entry: Entry {
+    result.count_of(entry)
+      == one_if(entry.movement is :bill(_, _) and is_planned(entry, plan, calendar))
+  }
+
+  var entries = List<Entry>()
   for position, bill in plan.bills {
-    for day in bill_days(bill, calendar) {
+    invariant every entry: Entry {
+      is_done = entry.movement is :bill(at, _) and at < position
+      entries.count_of(entry) == one_if(is_done and is_planned(entry, plan, calendar))
+    }
+
+    spec earlier = entries
+    days = bill_days(bill, calendar)
+    for done, day in days {
+      invariant every entry: Entry {
+        entries.count_of(entry)
+          == earlier.count_of(entry)
+            + if entry.movement == :bill(position, bill.total) {
+              days[..done].count_of(entry.day)
+            } else {
+              0
+            }
+      }
+
       entries.push(Entry { day, movement: :bill(position, bill.total) })
     }
   }
 
-  for month in calendar.months() {
-    pay_day = calendar.day_of(month.name.first_day().with_day(plan.pay.day))
-    if pay_day < 0 { continue }  // That pay has left already, and its taxes are in taxes_owed.
-    entries.push(Entry { day: pay_day, movement: :net_pay })
-    if calendar.day_in_month_after(month, plan.payroll_taxes.due_day) is some(day) {
-      entries.push(Entry { day, movement: :payroll_taxes })
+  entries
+}
+
+fn pay_entries(plan: Plan, calendar: Calendar) -> List<Entry> {
+  claim every entry: Entry {
+    result.count_of(entry)
+      == one_if(entry.movement is :net_pay | :payroll_taxes and is_planned(entry, plan, calendar))
+  }
+
+  proof day_matches_date(calendar, calendar.first_date())
+  proof day_matches_date(calendar, calendar.last_date())
+  var entries = List<Entry>()
+  for at, month in calendar.months() {
+    invariant every entry: Entry {
+      is_done = payslip_month(entry, calendar) is some(number)
+        and number < month_number(calendar.first_date()) + at
+      entries.count_of(entry) == one_if(is_done and is_planned(entry, plan, calendar))
     }
+
+    entries.append(payslip_entries(plan, calendar, month))
+  }
+
+  entries
+}
+
+// The number of the month whose pay this entry is part of, if any.
+spec fn payslip_month(entry: Entry, calendar: Calendar) -> Int? {
+  date = calendar.dates.get(entry.day) else return none
+  match entry.movement {
+    :net_pay => month_number(date)
+    :payroll_taxes => month_number(date) - 1
+    else => none
+  }
+}
+
+fn payslip_entries(plan: Plan, calendar: Calendar, month: Month) -> List<Entry> {
+  proved require calendar.has_month(month)
+  claim every entry: Entry {
+    result.count_of(entry) == one_if(
+      payslip_month(entry, calendar) == month.number() and is_planned(entry, plan, calendar)
+    )
+  }
+
+  pay_date = month.name.first_day().with_day(plan.pay.day)
+  pay_day = calendar.day_of(pay_date)
+  proof day_matches_date(calendar, pay_date)
+  prove (pay_day >= 0) == (month.number() >= first_paid_month(plan.pay.day, calendar.first_date()))
+  prove pay_day <= month.last_day
+  if pay_day < 0 { return [] }  // That pay has left already, and its taxes are in taxes_owed.
+
+  var entries: List<Entry> = [Entry { day: pay_day, movement: :net_pay }]
+  if calendar.day_in_month_after(month, plan.payroll_taxes.due_day) is some(day) {
+    entries.push(Entry { day, movement: :payroll_taxes })
   }
 
   entries
@@ -35,16 +127,39 @@ pub fn fixed_entries(plan: Plan, calendar: Calendar) -> List<Entry> {
 
 // A single debt that's overdue is paid on the first day.
 fn day_to_settle(due: Date, calendar: Calendar) -> Day? {
+  claim if result is some(day) { calendar.covers(day) }
+  claim every day, date in calendar.dates {
+    (result == day) == is_settled_on(date, due, calendar.first_date())
+  }
+
+  proof day_matches_date(calendar, due)
   if due > calendar.last_date() { none } else { max(calendar.day_of(due), 0) }
 }
 
 fn bill_days(bill: Bill, calendar: Calendar) -> List<Day> {
+  spec start = calendar.first_date()
+  claim every day: Day {
+    result.count_of(day)
+      == one_if(calendar.dates.get(day) is some(date) and is_bill_due(bill, date, start))
+  }
+
   if bill.repeats is :once { return [day_to_settle(bill.due, calendar) else return []] }
 
   var days = List<Day>(), count = 0
   while due_date(bill, count) is some(due)
       and due <= calendar.last_date()
       and due <= (bill.until else due) {
+    invariant count >= 0
+    invariant every day: Day {
+      days.count_of(day) == one_if(
+        calendar.dates.get(day) is some(date)
+          and is_bill_due(bill, date, start)
+          and periods_until(bill, date) is some(periods)
+          and periods < count
+      )
+    }
+
+    proof day_matches_date(calendar, due)
     if due >= calendar.first_date() { days.push(calendar.day_of(due)) }
     count += 1
   }
@@ -54,6 +169,14 @@ fn bill_days(bill: Bill, calendar: Calendar) -> List<Day> {
 
 // Counts from the first date each time, so that February doesn't move a bill off the 31st for good.
 fn due_date(bill: Bill, count: Int) -> Date? {
+  require count >= 0
+  claim every date: Date { (result == date) == (periods_until(bill, date) == count) }
+  claim every date: Date {
+    if periods_until(bill, date) is some(periods) and periods > count {
+      result is some(due) and due < date
+    }
+  }
+
   match bill.repeats {
     :once => if count == 0 { bill.due } else { none }
     :weekly => bill.due.plus_days(7 * count)

@@ -1,6 +1,7 @@
 // Plays one run, in which work is won, done, billed and paid.
 import random
 import ./calendar { Calendar, Month }
+import ./dues { pays_as_planned }
 import ./invoices {
   Invoice, bills_no_day_twice, bills_on_clients_terms, bills_only_work_done, draw_invoices,
   lists_open_once, pays_each_once, receipts, receipts_match,
@@ -19,9 +20,13 @@ pub type Simulation {
   pub readonly working_days: List<Bool>,
   pub readonly fixed_entries: List<Entry>,
 }
-  claim every entry in @fixed_entries { is_outgoing(entry) }
+  claim @calendar.spans(@plan.start, @plan.months) and @calendar.is_split_into(@months)
+  claim every entry in @fixed_entries { is_outgoing(entry) and entry.movement is not :vat(_) }
+  claim pays_as_planned(@fixed_entries, @plan, @calendar)
 
 pub fn Simulation.new(take plan: Plan, seed: Int) -> Simulation {
+  claim result.plan == old plan and result.seed == seed
+
   calendar = plan.calendar()
   months = calendar.months()
   working_days = calendar.dates.map(date => work.is_working_day(plan.work, date))
@@ -39,6 +44,9 @@ pub spec fn only_receipts_add_cash(entries: [Entry]) -> Bool {
 pub fn Simulation.play(self, number: Int) -> Run uses nothing {
   // No money comes from nowhere.
   claim result.ledger.opening == @plan.cash and only_receipts_add_cash(result.ledger.entries)
+
+  // No bill, tax or month's pay is lost or doubled.
+  claim pays_as_planned(result.ledger.entries, @plan, @calendar)
 
   // Each contract is won at most once, and on its own terms.
   claim work.are_won_from(result.jobs, @plan.contracts, @calendar)
@@ -72,6 +80,7 @@ fn Simulation.ledger_for(self, invoices: [Invoice]) -> Ledger {
   claim result.opening == @plan.cash and only_receipts_add_cash(result.entries)
   claim pays_each_once(result.entries, invoices, @calendar.day_count())
   claim receipts_match(result.entries, invoices)
+  claim pays_as_planned(result.entries, @plan, @calendar)
 
   var entries = receipts(invoices, @calendar.day_count())
   entries.extend(@fixed_entries)

@@ -19,10 +19,6 @@ fn Tally.new(simulation: Simulation, pay_count: Size) -> Tally {
   }
 }
 
-spec fn one_if(condition: Bool) -> Int {
-  if condition { 1 } else { 0 }
-}
-
 spec fn Tally.counts_runs(
   self,
   simulation: Simulation,
