@@ -47,6 +47,11 @@ pub fn Calendar.day_of(self, date: Date) -> Day { time.days_between(@first_date(
 
 pub fn Calendar.covers(self, day: Day) -> Bool { 0 <= day < @dates.size }
 
+// The position of the day's month among the forecast's, or none if the day isn't covered.
+pub spec fn Calendar.month_of(self, day: Day) -> Int? {
+  month_number(try @dates.get(day)) - month_number(@first_date())
+}
+
 // Dates and their days are in the same order, so each date in the forecast has just one day.
 pub proof fn day_matches_date(calendar: Calendar, date: Date) {
   claim every day, other in calendar.dates {
@@ -105,6 +110,10 @@ pub fn Calendar.day_in_month_after(self, month: Month, day_of_month: DayOfMonth)
     (if result is some(day) { @covers(day) }) and every day, date in @dates {
       (result == day) == (month_number(date) == month.number() + 1 and falls_on(date, day_of_month))
     }
+  }
+
+  claim if @has_month(month) {
+    (result is none) == (month.number() == month_number(@last_date()))
   }
 
   proof day_matches_date(self, month.name.last_day())

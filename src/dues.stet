@@ -4,6 +4,7 @@ import time { Date, epoch_day }
 import ./calendar { Calendar, falls_on, month_number }
 import ./counting { one_if }
 import ./ledger { Entry, Movement }
+import ./money { Euros }
 import ./plan { Bill, Plan }
 
 // A single debt is paid on its date, or at the start if it's overdue.
@@ -62,6 +63,32 @@ pub spec fn pays_as_planned(entries: [Entry], plan: Plan, calendar: Calendar) ->
   every entry: Entry {
     if entry.movement is not :receipt(_, _) | :vat(_) {
       entries.count_of(entry) == one_if(is_planned(entry, plan, calendar))
+    }
+  }
+}
+
+// `net_vat` has each month's VAT on sales less its VAT on bills. This is what's owed for the last
+// of them, or if it's negative, the credit that's carried on.
+pub spec fn vat_owed(net_vat: [Euros]) -> Euros {
+  last = net_vat.last() else return 0
+  min(vat_owed(net_vat[..net_vat.size - 1]), 0) + last
+}
+
+pub spec fn is_vat_due(entry: Entry, net_vat: [Euros], calendar: Calendar, due_day: Int) -> Bool {
+  date = calendar.dates.get(entry.day) else return false
+  months_past = month_number(date) - month_number(calendar.first_date())
+  entry.movement is :vat(amount)
+    and amount > 0
+    and falls_on(date, due_day)
+    and 0 <= months_past <= net_vat.size
+    and amount == vat_owed(net_vat[..months_past])
+}
+
+// The VAT that's owed for a month goes out once, on its day in the next, and no other VAT does.
+pub spec fn pays_vat(entries: [Entry], net_vat: [Euros], calendar: Calendar, due_day: Int) -> Bool {
+  every entry: Entry {
+    if entry.movement is :vat(_) {
+      entries.count_of(entry) == one_if(is_vat_due(entry, net_vat, calendar, due_day))
     }
   }
 }

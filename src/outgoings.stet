@@ -4,6 +4,7 @@ import ./calendar { Calendar, Day, DayOfMonth, Month, day_matches_date, month_nu
 import ./counting { one_if }
 import ./dues {
   first_paid_month, is_bill_due, is_planned, is_settled_on, pays_as_planned, periods_until,
+  is_vat_due, pays_vat, vat_owed,
 }
 import ./ledger { Entry, is_outgoing }
 import ./money { Euros }
@@ -189,16 +190,37 @@ fn due_date(bill: Bill, count: Int) -> Date? {
 // VAT that's charged to a client, or if it's negative, deducted from a bill.
 pub data VatItem { day: Day, amount: Euros }
 
+pub spec fn month_total(items: [VatItem], calendar: Calendar, month: Int) -> Euros {
+  items.sum(item => if calendar.month_of(item.day) == month { item.amount } else { 0 })
+}
+
+pub spec fn monthly_totals(items: [VatItem], calendar: Calendar) -> [Euros] {
+  range_list(0, calendar.month_count()).map(month => month_total(items, calendar, month))
+}
+
 // Each month's VAT is due in the next. A credit isn't refunded, but is set against later months.
 pub fn vat_entries(items: [VatItem], calendar: Calendar, due_day: DayOfMonth) -> List<Entry> {
   claim every entry in result { entry.movement is :vat(amount) and amount > 0 }
+  spec net_vat = monthly_totals(items, calendar)
+  claim pays_vat(result, net_vat, calendar, due_day)
 
+  proof day_matches_date(calendar, calendar.last_date())
   var entries = List<Entry>(), owed: Euros = 0
-  for month in calendar.months() {
-    for item in items {
+  for at, month in calendar.months() {
+    invariant at == net_vat.size or owed == min(vat_owed(net_vat[..at]), 0)
+    invariant every entry: Entry {
+      is_done = calendar.month_of(entry.day) is some(paid_in) and paid_in <= at
+      entries.count_of(entry) == one_if(is_done and is_vat_due(entry, net_vat, calendar, due_day))
+    }
+
+    spec credit = owed
+    for done, item in items {
+      invariant owed == credit + month_total(items[..done], calendar, at)
+
       if month.first_day <= item.day <= month.last_day { owed += item.amount }
     }
 
+    prove owed == vat_owed(net_vat[..at + 1])
     if owed > 0 and calendar.day_in_month_after(month, due_day) is some(day) {
       entries.push(Entry { day, movement: :vat(owed) })
       owed = 0

@@ -1,13 +1,14 @@
 // Plays one run, in which work is won, done, billed and paid.
 import random
 import ./calendar { Calendar, Month }
-import ./dues { pays_as_planned }
+import ./dues { pays_as_planned, pays_vat }
 import ./invoices {
   Invoice, bills_no_day_twice, bills_on_clients_terms, bills_only_work_done, draw_invoices,
   lists_open_once, pays_each_once, receipts, receipts_match,
 }
 import ./ledger { Entry, Ledger, is_outgoing }
-import ./outgoings { VatItem }
+import ./money { Euros }
+import ./outgoings { VatItem, month_total, monthly_totals }
 import ./plan { Plan }
 import ./work { Diary, Job }
 
@@ -40,6 +41,26 @@ pub spec fn only_receipts_add_cash(entries: [Entry]) -> Bool {
   every entry in entries { entry.movement is :receipt(_, _) or is_outgoing(entry) }
 }
 
+spec fn Simulation.vat_charged(self, invoices: [Invoice], month: Int) -> Euros {
+  invoices.sum(invoice => match invoice.origin {
+    :work(_, charge) if @calendar.month_of(charge.issued) == month => invoice.total - charge.net
+    else => 0
+  })
+}
+
+spec fn Simulation.vat_deducted(self, entries: [Entry], month: Int) -> Euros {
+  entries.sum(entry => match entry.movement {
+    :bill(bill, _) if @calendar.month_of(entry.day) == month => @plan.bills.get(bill)?.vat else 0
+    else => 0
+  })
+}
+
+// For each month, the VAT on its new invoices less the VAT on its bills.
+spec fn Simulation.net_vat(self, invoices: [Invoice]) -> [Euros] {
+  range_list(0, @calendar.month_count())
+    .map(month => @vat_charged(invoices, month) - @vat_deducted(@fixed_entries, month))
+}
+
 // Runs are numbered from 1. Each has its own random stream, so any can be played again by itself.
 pub fn Simulation.play(self, number: Int) -> Run uses nothing {
   // No money comes from nowhere.
@@ -47,6 +68,7 @@ pub fn Simulation.play(self, number: Int) -> Run uses nothing {
 
   // No bill, tax or month's pay is lost or doubled.
   claim pays_as_planned(result.ledger.entries, @plan, @calendar)
+  claim pays_vat(result.ledger.entries, @net_vat(result.invoices), @calendar, @plan.vat.due_day)
 
   // Each contract is won at most once, and on its own terms.
   claim work.are_won_from(result.jobs, @plan.contracts, @calendar)
@@ -81,6 +103,7 @@ fn Simulation.ledger_for(self, invoices: [Invoice]) -> Ledger {
   claim pays_each_once(result.entries, invoices, @calendar.day_count())
   claim receipts_match(result.entries, invoices)
   claim pays_as_planned(result.entries, @plan, @calendar)
+  claim pays_vat(result.entries, @net_vat(invoices), @calendar, @plan.vat.due_day)
 
   var entries = receipts(invoices, @calendar.day_count())
   entries.extend(@fixed_entries)
@@ -90,14 +113,25 @@ fn Simulation.ledger_for(self, invoices: [Invoice]) -> Ledger {
 
 // The VAT in open invoices isn't here, since the owner lists it in taxes_owed.
 fn Simulation.vat_items(self, invoices: [Invoice]) -> List<VatItem> {
+  claim monthly_totals(result, @calendar) == @net_vat(invoices)
+
   var items = List<VatItem>()
-  for invoice in invoices {
+  for at, invoice in invoices {
+    invariant every month in 0..@calendar.month_count() {
+      month_total(items, @calendar, month) == @vat_charged(invoices[..at], month)
+    }
+
     if invoice.origin is :work(_, charge) {
       items.push(VatItem { day: charge.issued, amount: invoice.total - charge.net })
     }
   }
 
-  for entry in @fixed_entries {
+  for at, entry in @fixed_entries {
+    invariant every month in 0..@calendar.month_count() {
+      month_total(items, @calendar, month)
+        == @vat_charged(invoices, month) - @vat_deducted(@fixed_entries[..at], month)
+    }
+
     if entry.movement is :bill(bill, _) {
       items.push(VatItem { day: entry.day, amount: -@plan.bills[bill].vat })
     }
