@@ -140,5 +140,11 @@ proof fn next_month_follows(last: Date, next: Date) {
 
 // Scales a monthly limit to the part of the month that's covered, rounding down.
 pub fn Month.share_of(self, days_per_month: Int) -> Int {
+  claim result == @exact_share_of(days_per_month)
+
   days_per_month * (@last_day - @first_day + 1) / time.days_in_month(@name.year, @name.month)
+}
+
+pub spec fn Month.exact_share_of(self, days_per_month: Int) -> Int {
+  days_per_month * (@last_day - @first_day + 1) / month_length(@name.year, @name.month)
 }

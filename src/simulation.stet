@@ -22,6 +22,7 @@ pub type Simulation {
   pub readonly fixed_entries: List<Entry>,
 }
   claim @calendar.spans(@plan.start, @plan.months) and @calendar.is_split_into(@months)
+  claim @working_days == @calendar.dates.map(date => work.works_on(date, @plan.work))
   claim every entry in @fixed_entries { is_outgoing(entry) and entry.movement is not :vat(_) }
   claim pays_as_planned(@fixed_entries, @plan, @calendar)
 
@@ -89,6 +90,10 @@ pub fn Simulation.play(self, number: Int) -> Run uses nothing {
   claim every day, sold in result.diary {
     if sold is some(job) { work.may_sell(day, job, result.jobs, @working_days) }
   }
+
+  // No more days are sold than a job needs, or than a month allows.
+  claim every position, job in result.jobs { work.days_sold(result.diary, position) <= job.days }
+  claim work.keeps_monthly_limits(result.diary, @months, result.jobs, @plan.work.days_per_month)
 
   var rng = random.stream(@seed, number)
   jobs = work.win_jobs(@plan.contracts, @calendar, edit rng)

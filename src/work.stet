@@ -65,7 +65,26 @@ pub fn win_jobs(contracts: [Contract], calendar: Calendar, edit rng: Rng) -> Lis
   jobs
 }
 
+pub spec fn works_on(date: Date, work: Availability) -> Bool {
+  (any weekday in work.weekdays { weekday_number(weekday) == time.weekday_of(date) })
+    and every off in work.days_off { date < off.from or date > (off.to else off.from) }
+}
+
+pub spec fn weekday_number(weekday: Weekday) -> Int {
+  match weekday {
+    :mon => 1
+    :tue => 2
+    :wed => 3
+    :thu => 4
+    :fri => 5
+    :sat => 6
+    :sun => 7
+  }
+}
+
 pub fn is_working_day(work: Availability, date: Date) -> Bool {
+  claim result == works_on(date, work)
+
   work.weekdays.has(Weekday.all[date.weekday() - 1])
     and not work.days_off.any(off => off.from <= date <= (off.to else off.from))
 }
@@ -82,6 +101,28 @@ pub spec fn may_sell(day: Day, job: Int, jobs: [Job], working_days: [Bool]) -> B
     and jobs[job].first_day <= day <= (jobs[job].last_day else day)
 }
 
+// `page` is the month's part of the diary. A partial month has only its share of each limit.
+pub spec fn is_within_job_limits(page: [Int?], month: Month, jobs: [Job]) -> Bool {
+  every at, job in jobs {
+    if job.days_per_month is some(most) { days_sold(page, at) <= month.exact_share_of(most) }
+  }
+}
+
+// No month has more days sold than the owner allows, in all, or than a job does.
+pub spec fn keeps_monthly_limits(
+  diary: [Int?],
+  months: [Month],
+  jobs: [Job],
+  days_per_month: Int,
+) -> Bool {
+  every month in months {
+    0 <= month.first_day <= month.last_day < diary.size
+      and diary[month.first_day..=month.last_day].count(sold => sold is not none)
+        <= month.exact_share_of(days_per_month)
+      and is_within_job_limits(diary[month.first_day..=month.last_day], month, jobs)
+  }
+}
+
 // Sells each working day to the first job that wants it, until the month's limit is reached.
 pub fn schedule(
   jobs: [Job],
@@ -89,14 +130,17 @@ pub fn schedule(
   months: [Month],
   days_per_month: DaysPerMonth,
 ) -> Diary {
+  proved require every month in months { month.first_day <= month.last_day }
   claim every day, sold in result {
     if sold is some(job) { may_sell(day, job, jobs, working_days) }
   }
 
   claim every position, job in jobs { days_sold(result, position) <= job.days }
+  claim keeps_monthly_limits(result, months, jobs, days_per_month)
 
   var diary: Diary = [], days_done = List.filled(jobs.size, 0)
-  for month in months {
+  for done, month in months {
+    invariant keeps_monthly_limits(diary, months[..done], jobs, days_per_month)
     invariant every at, job in jobs {
       days_sold(diary, at) == days_done[at] and days_done[at] <= job.days
     }
@@ -119,7 +163,10 @@ fn schedule_month(
 ) -> List<Int?> {
   require days_done.size == jobs.size
   proved require every at, job in jobs { days_done[at] <= job.days }
+  proved require month.first_day <= month.last_day
+  claim result.size == month.last_day - month.first_day + 1
   claim result.count(sold => sold is not none) <= limit
+  claim is_within_job_limits(result, month, jobs)
   claim every offset, sold in result {
     if sold is some(job) { may_sell(month.first_day + offset, job, jobs, working_days) }
   }
@@ -131,6 +178,8 @@ fn schedule_month(
   var page = List<Int?>(), days_this_month = List.filled(jobs.size, 0), total = 0
   for day in month.first_day..month.last_day + 1 {
     invariant page.size == day - month.first_day
+    invariant every at in 0..jobs.size { days_this_month[at] == days_sold(page, at) }
+    invariant is_within_job_limits(page, month, jobs)
     invariant total == page.count(sold => sold is not none) and total <= limit
     invariant every offset, sold in page {
       if sold is some(job) { may_sell(month.first_day + offset, job, jobs, working_days) }
