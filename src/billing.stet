@@ -26,12 +26,27 @@ pub spec fn are_apart(charges: [Charge]) -> Bool {
   }
 }
 
+// The days that a job has a right to bill, once `worked` of them are done.
+pub spec fn billable_days(job: Job, worked: Int) -> Int {
+  match job.price {
+    :per_day(_) => worked
+    :fixed(_) => if worked >= job.days { job.days } else { 0 }
+  }
+}
+
+pub spec fn end_together(months: [Month], diary: [Int?]) -> Bool {
+  months.last() is some(month) and month.last_day == diary.size - 1
+}
+
 // `position` is the number that stands for the job in the diary.
 pub fn charges_for(job: Job, position: Int, diary: [Int?], months: [Month]) -> List<Charge> {
   claim every charge in result { is_for_work_done(charge, position, diary) }
   claim are_apart(result)
   claim every charge in result { is_earned(charge, job) }
   claim if job.price is :fixed(_) { result.size <= 1 }
+  claim if end_together(months, diary) {
+    result.sum(charge => charge.days) == billable_days(job, days_sold(diary, position))
+  }
 
   match job.price {
     :per_day(rate) => monthly_charges(rate, position, diary, months)
@@ -48,9 +63,15 @@ fn monthly_charges(rate: Amount, position: Int, diary: [Int?], months: [Month]) 
   }
 
   claim are_apart(result)
+  claim if end_together(months, diary) {
+    result.sum(charge => charge.days) == days_sold(diary, position)
+  }
 
   var charges = List<Charge>(), since = 0
-  for month in months {
+  for at, month in months {
+    invariant 0 <= since <= diary.size and if at > 0 { since == months[at - 1].last_day + 1 }
+    invariant charges.sum(charge => charge.days) == days_sold(diary[..since], position)
+
     // The next charge starts after all the others end, which is why no day is billed twice.
     invariant every charge in charges { charge.issued < since }
 

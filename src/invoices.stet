@@ -1,12 +1,12 @@
 // The invoices of one run, and the money that they bring in.
 import random { Rng }
-import ./billing { Charge, charges_for, is_earned, is_for_work_done }
+import ./billing { Charge, billable_days, charges_for, is_earned, is_for_work_done }
 import ./calendar { Calendar, Day }
 import ./lateness { draw_payment_day }
 import ./ledger { Entry }
 import ./money { Euros, is_percent_of, percent_of }
 import ./plan { Client, OpenInvoice, Plan }
-import ./work { Job }
+import ./work { Job, days_sold }
 
 // Each Int is a position: in the plan's open invoices, or in the run's jobs.
 pub type Origin = open(invoice: Int) | work(job: Int, charge: Charge)
@@ -47,6 +47,19 @@ pub spec fn bills_no_day_twice(invoices: [Invoice]) -> Bool {
   }
 }
 
+pub spec fn days_billed(invoices: [Invoice], position: Int) -> Int {
+  invoices.sum(invoice => match invoice.origin {
+    :work(job, charge) if job == position => charge.days
+    else => 0
+  })
+}
+
+pub spec fn bills_all_work_done(invoices: [Invoice], jobs: [Job], diary: [Int?]) -> Bool {
+  every position, job in jobs {
+    days_billed(invoices, position) == billable_days(job, days_sold(diary, position))
+  }
+}
+
 // The total is the price and its VAT, at the client's own rate if it has one.
 pub spec fn is_on_terms_of(invoice: Invoice, charge: Charge, client: Client, plan: Plan) -> Bool {
   is_percent_of(invoice.total - charge.net, charge.net, client.vat_percent else plan.vat.percent)
@@ -76,6 +89,7 @@ pub fn draw_invoices(
   claim lists_open_once(result, plan.invoices)
   claim bills_only_work_done(result, jobs, diary) and bills_no_day_twice(result)
   claim bills_on_clients_terms(result, jobs, plan)
+  claim if diary.size == calendar.day_count() { bills_all_work_done(result, jobs, diary) }
 
   var invoices = List<Invoice>()
   for position, open in plan.invoices {
@@ -91,6 +105,10 @@ pub fn draw_invoices(
     invariant every invoice in invoices {
       if invoice.origin is :work(done, _) { done < position }
     }
+
+    invariant bills_all_work_done(invoices, jobs[..position], diary)
+      or diary.size != calendar.day_count()
+    invariant every later in position..jobs.size { days_billed(invoices, later) == 0 }
 
     client = plan.client(plan.contracts[job.contract].client)
     charges = charges_for(job, position, diary, months)
@@ -112,6 +130,10 @@ fn draw_job_invoices(
     invoice.origin == :work(job, charges[at])
       and is_on_terms_of(invoice, charges[at], client, plan)
       and if invoice.paid is some(day) { charges[at].issued <= day }
+  }
+
+  claim every other: Int {
+    days_billed(result, other) == if other == job { charges.sum(charge => charge.days) } else { 0 }
   }
 
   var invoices = List<Invoice>()

@@ -3,8 +3,8 @@ import random
 import ./calendar { Calendar, Month }
 import ./dues { pays_as_planned, pays_vat }
 import ./invoices {
-  Invoice, bills_no_day_twice, bills_on_clients_terms, bills_only_work_done, draw_invoices,
-  lists_open_once, pays_each_once, receipts, receipts_match,
+  Invoice, bills_all_work_done, bills_no_day_twice, bills_on_clients_terms, bills_only_work_done,
+  draw_invoices, lists_open_once, pays_each_once, receipts, receipts_match,
 }
 import ./ledger { Entry, Ledger, is_outgoing }
 import ./money { Euros }
@@ -82,6 +82,9 @@ pub fn Simulation.play(self, number: Int) -> Run uses nothing {
   // Work is billed only after it's done, and only once.
   claim bills_only_work_done(result.invoices, result.jobs, result.diary)
   claim bills_no_day_twice(result.invoices)
+
+  // No work is left unbilled, unless it's at a fixed price and isn't finished.
+  claim bills_all_work_done(result.invoices, result.jobs, result.diary)
 
   // Its invoice is for the price that was earned, and the VAT on that.
   claim bills_on_clients_terms(result.invoices, result.jobs, @plan)

@@ -137,6 +137,7 @@ pub fn schedule(
 
   claim every position, job in jobs { days_sold(result, position) <= job.days }
   claim keeps_monthly_limits(result, months, jobs, days_per_month)
+  claim if months.last() is some(last) { result.size == last.last_day + 1 }
 
   var diary: Diary = [], days_done = List.filled(jobs.size, 0)
   for done, month in months {
