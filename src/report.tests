@@ -1,7 +1,8 @@
 import ./forecast { DayRisk, LowPoint, MonthOutlook, Range, make_forecast }
 import ./money { Euros, Percent }
 import ./pay_trials { PayTrial }
-import ./samples { certain_plan }
+import ./plan { Bill, TaxOwed }
+import ./samples { certain_plan, date }
 
 const expected_varied_report: Str = embed "../test/varied.forecast"
 
@@ -29,6 +30,25 @@ test "a rich company is told that the tests stopped short" {
   text = report_on(Plan { ..certain_plan(), cash: 100_000 })
   expect text.contains("is 1,500.00 gross (1,200.00 net).\nNothing higher was tested.")
   expect text.contains("No date is risky in any run.")
+}
+
+test "a planned pay above the range counts as a higher one that was tested" {
+  var plan = certain_plan()
+  plan.pay.test_up_to = 750
+  expect report_on(plan).contains("is 750.00 gross (600.00 net).\n\n")
+}
+
+test "one pay can be both the planned and the highest within the limit" {
+  expect report_on(Plan { ..certain_plan(), floor: 212 })
+    .contains("0.00%           212.00  planned, highest within limit\n")
+}
+
+test "a risky date names all that's due on it" {
+  var plan = certain_plan()
+  due = date("2027-03-20")
+  plan.taxes_owed.push(TaxOwed { name: "Land tax", amount: 1, due })
+  plan.bills.push(Bill { name: "Stamps", total: 1, due, repeats: :once, until: none })
+  expect report_on(plan).contains("2027-03-20     100.00%  Land tax, Stamps, VAT if owed\n")
 }
 
 // A made-up forecast for the certain plan's months. No two of its columns are alike, so a figure

@@ -22,6 +22,26 @@ test "an invoice and its payment name their own contract, though an earlier one 
   expect not text.contains("Tamm: Website")
 }
 
+test "a replay shows the size that its own run drew, and each invoice's part of it" {
+  var plan = certain_plan()
+  plan.contracts[0].days = 8
+  plan.contracts[0].most_days = 12
+  simulation = Simulation(plan, 1)
+  var sizes = Set<Int>()
+  for number in 1..=10 {
+    days = simulation.play(number).jobs[0].days
+    sizes.add(days)
+    text = render(simulation, number)
+    expect text.contains("Audit     did {days} of {days} days")
+
+    // Six days are all that fit in February.
+    expect text.contains("Kask: Audit, 6 days    2027-02-28")
+    expect text.contains("Kask: Audit, {days - 6} days    2027-03-31")
+  }
+
+  expect sizes.size > 1
+}
+
 // The dates that are marked short. Cash opens at 2,000, and its two lowest balances are 272
 // and 212.
 fn short_dates(floor: Balance) -> Text {
