@@ -52,17 +52,6 @@ pub spec fn Calendar.month_of(self, day: Day) -> Int? {
   month_number(try @dates.get(day)) - month_number(@first_date())
 }
 
-// Dates and their days are in the same order, so each date in the forecast has just one day.
-pub proof fn day_matches_date(calendar: Calendar, date: Date) {
-  claim every day, other in calendar.dates {
-    (other < date) == (day < calendar.day_of(date))
-      and (other == date) == (day == calendar.day_of(date))
-  } by {
-    time.epoch_day_is_monotonic(other, date)
-    time.epoch_day_is_monotonic(date, other)
-  }
-}
-
 // The part of a month that the forecast covers.
 pub data Month { name: YearMonth, first_day: Day, last_day: Day }
 
@@ -99,8 +88,6 @@ fn Calendar.month_named(self, name: YearMonth) -> Month {
     @has_month(result)
   }
 
-  proof day_matches_date(self, name.first_day())
-  proof day_matches_date(self, name.last_day())
   Month { name, first_day: max(@day_of(name.first_day()), 0), last_day: @day_of(name.last_day()) }
 }
 
@@ -116,14 +103,11 @@ pub fn Calendar.day_in_month_after(self, month: Month, day_of_month: DayOfMonth)
     (result is none) == (month.number() == month_number(@last_date()))
   }
 
-  proof day_matches_date(self, month.name.last_day())
   first_of_next = try @dates.get(month.last_day + 1)
   prove if @has_month(month) { month_number(first_of_next) == month.number() + 1 } by {
     next_month_follows(@dates[month.last_day], first_of_next)
   }
 
-  proof day_matches_date(self, first_of_next)
-  proof day_matches_date(self, first_of_next.with_day(day_of_month))
   @day_of(first_of_next.with_day(day_of_month))
 }
 
@@ -131,11 +115,7 @@ proof fn next_month_follows(last: Date, next: Date) {
   require falls_on(last, 31), epoch_day(next) == epoch_day(last) + 1
   claim month_number(next) == month_number(last) + 1
 
-  time.epoch_day_is_monotonic(last, next)
-  if last.plus_months(1) is some(between) {
-    time.epoch_day_is_monotonic(last, between)
-    time.epoch_day_is_monotonic(between, next)
-  }
+  if last.plus_months(1) is some(between) { time.epoch_day_is_monotonic(last, between) }
 }
 
 // Scales a monthly limit to the part of the month that's covered, rounding down.

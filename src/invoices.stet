@@ -108,7 +108,6 @@ pub fn draw_invoices(
 
     invariant bills_all_work_done(invoices, jobs[..position], diary)
       or diary.size != calendar.day_count()
-    invariant every later in position..jobs.size { days_billed(invoices, later) == 0 }
 
     client = plan.client(plan.contracts[job.contract].client)
     charges = charges_for(job, position, diary, months)

@@ -159,10 +159,6 @@ proof fn each_balance_has_a_day(ledger: Ledger, pay: Payslip, floor: Euros, end:
   }
 
   if end > 1 { each_balance_has_a_day(ledger, pay, floor, end - 1) }
-  prove ledger.is_short_on(end - 1, pay, floor)
-    or every count in ledger.count_before(end - 1)..=ledger.count_before(end) {
-      ledger.balance_after(count, pay) >= floor
-    }
 }
 
 pub fn Ledger.daily_balances(self, pay: Payslip, day_count: Size) -> List<DayBalance> {

@@ -1,6 +1,6 @@
 // What leaves the account, and when.
 import time { Date }
-import ./calendar { Calendar, Day, DayOfMonth, Month, day_matches_date, month_number }
+import ./calendar { Calendar, Day, DayOfMonth, Month, month_number }
 import ./counting { one_if }
 import ./dues {
   first_paid_month, is_bill_due, is_planned, is_settled_on, pays_as_planned, periods_until,
@@ -26,11 +26,6 @@ fn earlier_tax_entries(plan: Plan, calendar: Calendar) -> List<Entry> {
 
   var entries = List<Entry>()
   for position, tax in plan.taxes_owed {
-    invariant every entry: Entry {
-      is_done = entry.movement is :earlier_tax(at, _) and at < position
-      entries.count_of(entry) == one_if(is_done and is_planned(entry, plan, calendar))
-    }
-
     day = day_to_settle(tax.due, calendar) else continue
     entries.push(Entry { day, movement: :earlier_tax(position, tax.amount) })
   }
@@ -77,8 +72,6 @@ fn pay_entries(plan: Plan, calendar: Calendar) -> List<Entry> {
       == one_if(entry.movement is :net_pay | :payroll_taxes and is_planned(entry, plan, calendar))
   }
 
-  proof day_matches_date(calendar, calendar.first_date())
-  proof day_matches_date(calendar, calendar.last_date())
   var entries = List<Entry>()
   for at, month in calendar.months() {
     invariant every entry: Entry {
@@ -113,7 +106,6 @@ fn payslip_entries(plan: Plan, calendar: Calendar, month: Month) -> List<Entry> 
 
   pay_date = month.name.first_day().with_day(plan.pay.day)
   pay_day = calendar.day_of(pay_date)
-  proof day_matches_date(calendar, pay_date)
   prove (pay_day >= 0) == (month.number() >= first_paid_month(plan.pay.day, calendar.first_date()))
   prove pay_day <= month.last_day
   if pay_day < 0 { return [] }  // That pay has left already, and its taxes are in taxes_owed.
@@ -133,7 +125,6 @@ fn day_to_settle(due: Date, calendar: Calendar) -> Day? {
     (result == day) == is_settled_on(date, due, calendar.first_date())
   }
 
-  proof day_matches_date(calendar, due)
   if due > calendar.last_date() { none } else { max(calendar.day_of(due), 0) }
 }
 
@@ -150,7 +141,6 @@ fn bill_days(bill: Bill, calendar: Calendar) -> List<Day> {
   while due_date(bill, count) is some(due)
       and due <= calendar.last_date()
       and due <= (bill.until else due) {
-    invariant count >= 0
     invariant every day: Day {
       days.count_of(day) == one_if(
         calendar.dates.get(day) is some(date)
@@ -160,7 +150,6 @@ fn bill_days(bill: Bill, calendar: Calendar) -> List<Day> {
       )
     }
 
-    proof day_matches_date(calendar, due)
     if due >= calendar.first_date() { days.push(calendar.day_of(due)) }
     count += 1
   }
@@ -204,7 +193,6 @@ pub fn vat_entries(items: [VatItem], calendar: Calendar, due_day: DayOfMonth) ->
   spec net_vat = monthly_totals(items, calendar)
   claim pays_vat(result, net_vat, calendar, due_day)
 
-  proof day_matches_date(calendar, calendar.last_date())
   var entries = List<Entry>(), owed: Euros = 0
   for at, month in calendar.months() {
     invariant at == net_vat.size or owed == min(vat_owed(net_vat[..at]), 0)

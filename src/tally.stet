@@ -63,6 +63,15 @@ fn tally_in_parallel(
   for batch, later in take batches {
     invariant tally.counts_runs(simulation, 1, first_run_of(batch, runs), planned, tested)
 
+    // Each batch takes up where the one before it ended, so no run is missed or counted twice.
+    prove later.counts_runs(
+      simulation,
+      first_run_of(batch, runs),
+      first_run_of(batch + 1, runs),
+      planned,
+      tested,
+    )
+    prove 1 <= first_run_of(batch, runs) <= first_run_of(batch + 1, runs)
     tally.merge(later)
   }
 
@@ -141,6 +150,8 @@ fn add_short_days(edit days: [DayRisk], balances: [DayBalance], floor: Euros) {
   var has_dipped = false
   for day, balance in balances {
     invariant has_dipped == any earlier in 0..day { balances[earlier].lowest < floor }
+
+    // However many of its days are short, a run adds just one to the headline count.
     invariant ever_short(days) == ever_short(old days) + one_if(has_dipped)
 
     if balance.lowest >= floor { continue }

@@ -140,8 +140,7 @@ pub fn schedule(
   claim if months.last() is some(last) { result.size == last.last_day + 1 }
 
   var diary: Diary = [], days_done = List.filled(jobs.size, 0)
-  for done, month in months {
-    invariant keeps_monthly_limits(diary, months[..done], jobs, days_per_month)
+  for month in months {
     invariant every at, job in jobs {
       days_sold(diary, at) == days_done[at] and days_done[at] <= job.days
     }
