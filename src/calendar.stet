@@ -43,7 +43,11 @@ pub fn Calendar.first_date(self) -> Date { @dates[0] }
 pub fn Calendar.last_date(self) -> Date { @dates[@dates.size - 1] }
 
 // The date may be outside the forecast.
-pub fn Calendar.day_of(self, date: Date) -> Day { time.days_between(@first_date(), date) }
+pub fn Calendar.day_of(self, date: Date) -> Day {
+  claim result == epoch_day(date) - epoch_day(@dates[0])
+
+  time.days_between(@first_date(), date)
+}
 
 pub fn Calendar.covers(self, day: Day) -> Bool { 0 <= day < @dates.size }
 
