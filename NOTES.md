@@ -17,6 +17,8 @@ SPEC.md is a brief. Where it's silent, the program mostly takes the cautious sid
 5. Any dip below the floor counts as a shortfall, even if cash later recovers.
 6. The pay that I'm told I can take is the highest tested one within my risk limit.
 7. The same plan and seed give the same report.
+8. Each bill, tax and month's pay that's due in the forecast goes out exactly once.
+9. A contract is won at most once, and keeps its terms.
 
 ## Other rules
 Payments

@@ -30,15 +30,24 @@ The example's tax figures aren't advice. [NOTES.md](NOTES.md) lists what the sim
 
 ## What's proved
 
-These hold for every plan and seed, whenever a run finishes.
+These hold for every plan and seed, whenever the runs finish. The proofs begin once the plan has been read, and stop at the figures, before they're printed.
 
-- **Cash reconciles to the cent.** Each balance is the opening cash plus the run's entries so far, and money comes in only for an invoice. That the right bills and taxes are entered is only tested.
-- **Each invoice is paid at most once,** in full. Refusing an invoice number that you listed twice is only tested.
-- **Work is billed only after it's done.** An invoice for new work counts only days that were worked by its date, no day is on two invoices, and a fixed price waits for all its days. That all finished work does get billed is only tested.
-- **No day is sold to two clients,** since the diary has room for one contract a day. Only a day that's marked as a working day is sold. Marking those days from your plan, and applying your monthly limits, are only tested.
-- **Any dip below the floor makes a run short,** even if cash recovers that same day. Counting those runs is only tested.
-- **The advised pay is the highest tested one** whose count of short runs is within your limit.
+In each run:
+- **Cash reconciles to the cent.** Each balance is the opening cash plus the run's entries so far, and money comes in only for an invoice.
+- **No bill, tax or month's pay is lost or doubled.** Each goes out once on each day of the forecast that it's due, and on no other. Bills and earlier taxes have your amounts, and VAT is that on the month's new invoices, less that on its bills and any credit. Working out the net pay and the payroll taxes from your rates is only tested.
+- **Each invoice is paid at most once,** in full. That its day follows the client's history is only tested, as is refusing an invoice number that you listed twice.
+- **Each contract is won at most once,** with its own price, monthly limit and end date, and a start and a size within its ranges. A start that has passed becomes the first day. One at 100% is always won, and one at 0% never is. The odds in between are only tested.
+- **Work is billed only after it's done, and just once.** An invoice for new work counts only days that were worked by its date, and its total is the price of that work plus the client's VAT. A fixed price waits for all its days, and no other work is left unbilled.
+- **No day is sold to two clients,** since the diary has room for one contract a day. No day is sold that you don't work, and no month passes your limit on days or a contract's. That a free day does get sold, to the first contract that wants it, is only tested.
+
+In a forecast:
+- **Any dip below the floor makes a run short,** even if cash recovers that same day, and cash that's exactly at the floor doesn't. The counts behind the headline risk, each day's risk and each pay's risk are exactly the runs that are short.
+- **The advised pay is the highest tested one within your limit.** The pays that your plan asks for are all tested, on every run, and no others are.
 
 ## What's only tested
 
-Runs of random plans are compared with a separate day-by-day model of the diary, invoices, taxes and cash, and forecasts with their runs played one at a time. Examples that were worked out by hand cover the odds of contracts and delays, the reading of plans, the printed reports, and that a seed repeats. Overflow and indexes are checked at run time.
+Besides what's named above, these are only tested: the cash ranges and medians, the worst run, picking the risky dates and the date when the risk passes your limit, reading plans and options, all the printed text, and that a seed repeats.
+
+Runs of random plans are compared with a separate day-by-day model of the contracts won, the diary, invoices, taxes and cash, and forecasts with their runs played one at a time. The rest has examples that were worked out by hand, including one whole report whose runs are all alike and one whose runs differ.
+
+Overflow and indexes are checked at run time.
