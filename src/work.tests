@@ -23,6 +23,12 @@ test "work beyond the owner's monthly limit, or the client's, moves to the next 
     == ["00111..1....................", "00111.........................."]
 }
 
+test "the job that's listed first gets its days, though they come late in a full month" {
+  workshop = Job { ..job_of(3, first_day: 23), last_day: 25 }
+  expect drawn_diary([workshop, job_of(20)], calendar_from("2027-02-01", 2), 8)
+    == ["11111..................000..", "11111..111....................."]
+}
+
 test "half a month has half the limits" {
   jobs = [Job { ..job_of(9), days_per_month: 5 }, job_of(9)]
   expect drawn_diary(jobs, calendar_from("2027-02-15", 1), 12) == ["00111..1......"]
