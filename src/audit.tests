@@ -42,26 +42,26 @@ fn model_jobs(plan: Plan, drawn: [Job]) -> List<Job> {
   jobs
 }
 
+// Each job in turn books its days, all through the forecast, before the next books any.
 fn model_diary(plan: Plan, jobs: [Job]) -> List<Int?> {
-  var diary = List<Int?>()
   dates = model_dates(plan)
-  for day, date in dates {
-    this_month = copy diary.last_items(date.day - 1)
-    covered = dates.count(other => months_between(other, date) == 0)
-    is_free = plan.work.weekdays.any(weekday => Int(weekday) + 1 == date.weekday())
-      and not plan.work.days_off.any(off => off.from.through(off.to else off.from).has(date))
-      and this_month.count(sold => sold is not none)
-        < plan.work.days_per_month * covered / month_length(date)
-    var buyer: Int? = none
-    for at, job in reverse jobs {
+  var diary: List<Int?> = dates.map(_ => none)
+  for at, job in jobs {
+    for day, date in dates {
+      month_start = max(day + 1 - date.day, 0)
+      covered = dates.count(other => months_between(other, date) == 0)
+      this_month = copy diary[month_start..month_start + covered]
+      is_free = diary[day] is none
+        and plan.work.weekdays.any(weekday => Int(weekday) + 1 == date.weekday())
+        and not plan.work.days_off.any(off => off.from.through(off.to else off.from).has(date))
+        and this_month.count(sold => sold is not none)
+          < plan.work.days_per_month * covered / month_length(date)
       wants_it = job.first_day <= day <= (job.last_day else day)
         and diary.count(sold => sold == at) < job.days
         and this_month.count(sold => sold == at)
           < (job.days_per_month else 31) * covered / month_length(date)
-      if is_free and wants_it { buyer = at }
+      if is_free and wants_it { diary[day] = at }
     }
-
-    diary.push(buyer)
   }
 
   diary

@@ -98,6 +98,11 @@ pub fn Simulation.play(self, number: Int) -> Run uses nothing {
   claim every position, job in result.jobs { work.days_sold(result.diary, position) <= job.days }
   claim work.keeps_monthly_limits(result.diary, @months, result.jobs, @plan.work.days_per_month)
 
+  // No contract loses a day to one that's listed after it, and no day that could be sold is idle.
+  claim work.serves_in_order(
+    result.diary, @months, result.jobs, @working_days, @plan.work.days_per_month,
+  )
+
   var rng = random.stream(@seed, number)
   jobs = work.win_jobs(@plan.contracts, @calendar, edit rng)
   diary = work.schedule(jobs, @working_days, @months, @plan.work.days_per_month)

@@ -123,6 +123,56 @@ pub spec fn keeps_monthly_limits(
   }
 }
 
+pub spec fn is_sold_up_to(sold: Int?, position: Int) -> Bool {
+  sold is some(job) and job <= position
+}
+
+// A job goes without a day that it could use only if it needs no more that month, or if the jobs
+// up to it have taken that day or all that the owner sells. `earlier` is the diary before `page`.
+pub spec fn has_had_its_turn(
+  position: Int,
+  jobs: [Job],
+  earlier: [Int?],
+  page: [Int?],
+  month: Month,
+  working_days: [Bool],
+  limit: Int,
+) -> Bool {
+  job = jobs.get(position) else return false
+  days_sold(earlier, position) + days_sold(page, position) == job.days
+    or (job.days_per_month is some(most)
+      and days_sold(page, position) == month.exact_share_of(most))
+    or page.count(sold => is_sold_up_to(sold, position)) == limit
+    or every offset, sold in page {
+      if may_sell(month.first_day + offset, position, jobs, working_days) {
+        is_sold_up_to(sold, position)
+      }
+    }
+}
+
+// No job loses a day to one that's listed after it, or to idleness.
+pub spec fn serves_in_order(
+  diary: [Int?],
+  months: [Month],
+  jobs: [Job],
+  working_days: [Bool],
+  days_per_month: Int,
+) -> Bool {
+  every month in months {
+    0 <= month.first_day <= month.last_day < diary.size and every position in 0..jobs.size {
+      has_had_its_turn(
+        position,
+        jobs,
+        diary[..month.first_day],
+        diary[month.first_day..=month.last_day],
+        month,
+        working_days,
+        month.exact_share_of(days_per_month),
+      )
+    }
+  }
+}
+
 // Sells each working day to the first job that wants it, until the month's limit is reached.
 pub fn schedule(
   jobs: [Job],
@@ -137,6 +187,7 @@ pub fn schedule(
 
   claim every position, job in jobs { days_sold(result, position) <= job.days }
   claim keeps_monthly_limits(result, months, jobs, days_per_month)
+  claim serves_in_order(result, months, jobs, working_days, days_per_month)
   claim if months.last() is some(last) { result.size == last.last_day + 1 }
 
   var diary: Diary = [], days_done = List.filled(jobs.size, 0)

@@ -29,6 +29,26 @@ test "the job that's listed first gets its days, though they come late in a full
     == ["11111..................000..", "11111..111....................."]
 }
 
+test "a job's days are the same with or without the jobs that are listed after it" (seed: Int) {
+  var rng = random.new(seed), jobs = List<Job>()
+  for _ in 0..4 {
+    first_day = rng.below(60)
+    jobs.push(Job {
+      ..job_of(rng.between(1, 30), first_day),
+      last_day: if rng.chance(0.5) { first_day + rng.below(30) } else { none },
+      days_per_month: if rng.chance(0.5) { rng.below(12) } else { none },
+    })
+  }
+
+  calendar = calendar_from("2027-02-08", 3)
+  days_per_month = rng.below(24)
+  var expected = drawn_diary(jobs, calendar, days_per_month)
+  for kept in reverse 0..jobs.size {
+    expected = expected.map(month => month.replace("{kept}", "."))
+    expect drawn_diary(jobs[..kept], calendar, days_per_month) == expected
+  }
+}
+
 test "half a month has half the limits" {
   jobs = [Job { ..job_of(9), days_per_month: 5 }, job_of(9)]
   expect drawn_diary(jobs, calendar_from("2027-02-15", 1), 12) == ["00111..1......"]
