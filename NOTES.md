@@ -19,6 +19,7 @@ SPEC.md is a brief. Where it's silent, the program mostly takes the cautious sid
 7. The same plan and seed give the same report.
 8. Each bill, tax and month's pay that's due in the forecast goes out exactly once.
 9. A contract is won at most once, and keeps its terms.
+10. No contract loses a day to one that's listed after it.
 
 ## Other rules
 Payments
@@ -28,7 +29,8 @@ Payments
 - No payment, bill or tax date moves for a weekend or a holiday. The 31st of a shorter month is its last day.
 
 Work
-- Days are worked as early in a month as they can be. A contract whose start has passed begins on the forecast's first day.
+- In each month, the contracts take turns to book their earliest free days. So days are kept for one that starts late in the month, if it's won and listed earlier.
+- A contract whose start has passed begins on the forecast's first day.
 - A partial first month gets its share of each monthly limit on days, rounded down.
 - Days at a day rate that were worked before the start aren't billed. The owner enters them as an open invoice.
 

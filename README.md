@@ -15,7 +15,7 @@ The report begins:
     Cash runway from 2027-01-11 to 2027-12-31, in euros (10,000 runs, seed 1)
 
     Your planned monthly pay is 3,600.00 gross (2,860.91 net).
-    Cash dips below the floor of 2,000.00 in 16.19% of runs.
+    Cash dips below the floor of 2,000.00 in 16.16% of runs.
     The risk passes your limit of 5.00% on 2027-06-10.
     The highest tested pay within the limit is 3,300.00 gross (2,635.34 net).
 
@@ -38,7 +38,8 @@ In each run:
 - **Each invoice is paid at most once,** in full. That its day follows the client's history is only tested, as is refusing an invoice number that you listed twice.
 - **Each contract is won at most once,** with its own price, monthly limit and end date, and a start and a size within its ranges. A start that has passed becomes the first day. One at 100% is always won, and one at 0% never is. The odds in between are only tested.
 - **Work is billed only after it's done, and just once.** An invoice for new work counts only days that were worked by its date, and its total is the price of that work plus the client's VAT. A fixed price waits for all its days, and no other work is left unbilled.
-- **No day is sold to two clients,** since the diary has room for one contract a day. No day is sold that you don't work, and no month passes your limit on days or a contract's. That a free day does get sold, to the first contract that wants it, is only tested.
+- **No day is sold to two clients,** since the diary has room for one contract a day. No day is sold that you don't work, and no month passes your limit on days or a contract's.
+- **Contracts get their days in the order that you list them.** One goes without a day that it could use only if it needs no more that month, or if it and those before it have used up that day or your month's limit. That it gets the earliest days is only tested.
 
 In a forecast:
 - **Any dip below the floor makes a run short,** even if cash recovers that same day, and cash that's exactly at the floor doesn't. The counts behind the headline risk, each day's risk and each pay's risk are exactly the runs that are short.

@@ -60,8 +60,8 @@
     { "number": "2027-001", "client": "Idu OÜ", "total": 2480.00, "due": "2027-01-22" }
   ],
 
-  // When two contracts want the same day, the one that's listed first gets it. Prices are without
-  // VAT. Work that's priced per day is billed at each month's end, and a fixed price when it's done.
+  // The contract that's listed first has first pick of each month's days. Prices are without VAT.
+  // Work that's priced per day is billed at each month's end, and a fixed price when it's done.
   "contracts": [
     {
       "name": "Support", "client": "Kask OÜ", "chance_percent": 100,

@@ -128,18 +128,18 @@ pub spec fn is_sold_up_to(sold: Int?, position: Int) -> Bool {
 }
 
 // A job goes without a day that it could use only if it needs no more that month, or if the jobs
-// up to it have taken that day or all that the owner sells. `earlier` is the diary before `page`.
+// up to it have taken that day or all that the owner sells. `done` is its days before `page`.
 pub spec fn has_had_its_turn(
   position: Int,
   jobs: [Job],
-  earlier: [Int?],
+  done: Int,
   page: [Int?],
   month: Month,
   working_days: [Bool],
   limit: Int,
 ) -> Bool {
   job = jobs.get(position) else return false
-  days_sold(earlier, position) + days_sold(page, position) == job.days
+  done + days_sold(page, position) == job.days
     or (job.days_per_month is some(most)
       and days_sold(page, position) == month.exact_share_of(most))
     or page.count(sold => is_sold_up_to(sold, position)) == limit
@@ -163,7 +163,7 @@ pub spec fn serves_in_order(
       has_had_its_turn(
         position,
         jobs,
-        diary[..month.first_day],
+        days_sold(diary[..month.first_day], position),
         diary[month.first_day..=month.last_day],
         month,
         working_days,
@@ -173,7 +173,7 @@ pub spec fn serves_in_order(
   }
 }
 
-// Sells each working day to the first job that wants it, until the month's limit is reached.
+// In each month, the jobs take turns to book their earliest free days, until its limit is reached.
 pub fn schedule(
   jobs: [Job],
   working_days: [Bool],
@@ -226,51 +226,92 @@ fn schedule_month(
     days_done[at] == (old days_done)[at] + days_sold(result, at) and days_done[at] <= job.days
   }
 
-  var page = List<Int?>(), days_this_month = List.filled(jobs.size, 0), total = 0
-  for day in month.first_day..month.last_day + 1 {
-    invariant page.size == day - month.first_day
-    invariant every at in 0..jobs.size { days_this_month[at] == days_sold(page, at) }
-    invariant is_within_job_limits(page, month, jobs)
-    invariant total == page.count(sold => sold is not none) and total <= limit
+  claim every at in 0..jobs.size {
+    has_had_its_turn(at, jobs, (old days_done)[at], result, month, working_days, limit)
+  }
+
+  var page = List<Int?>.filled(month.last_day - month.first_day + 1, none), days_left = limit
+  for position, job in jobs {
+    invariant page.size == month.last_day - month.first_day + 1
+    invariant page.count(sold => sold is not none) == limit - days_left
     invariant every offset, sold in page {
-      if sold is some(job) { may_sell(month.first_day + offset, job, jobs, working_days) }
+      if sold is some(at) {
+        at < position and may_sell(month.first_day + offset, at, jobs, working_days)
+      }
     }
 
-    invariant every at, job in jobs {
-      days_done[at] == (old days_done)[at] + days_sold(page, at) and days_done[at] <= job.days
+    invariant is_within_job_limits(page, month, jobs)
+    invariant every at, each in jobs {
+      days_done[at] == (old days_done)[at] + days_sold(page, at) and days_done[at] <= each.days
     }
 
-    buyer: Int? = if working_days[day] and total < limit {
-      first_buyer(jobs, day, month, days_done, days_this_month)
-    } else {
-      none
+    invariant every at in 0..position {
+      has_had_its_turn(at, jobs, (old days_done)[at], page, month, working_days, limit)
     }
 
-    if buyer is some(job) {
-      days_done[job] += 1
-      days_this_month[job] += 1
-      total += 1
-    }
-
-    page.push(buyer)
+    var wanted = min(job.days - days_done[position], days_left)
+    if job.days_per_month is some(most) { wanted = min(wanted, month.share_of(most)) }
+    booked = book_days(edit page, position, jobs, working_days, month, wanted)
+    days_done[position] += booked
+    days_left -= booked
   }
 
   page
 }
 
-fn first_buyer(
+// Gives the job its earliest free days in the month, up to `wanted`, and returns how many it got.
+fn book_days(
+  edit page: [Int?],
+  position: Int,
   jobs: [Job],
-  day: Day,
+  working_days: [Bool],
   month: Month,
-  days_done: [Int],
-  days_this_month: [Int],
-) -> Int? {
-  for at, job in jobs {
-    is_under_way = job.first_day <= day <= (job.last_day else day) and days_done[at] < job.days
-    if not is_under_way { continue }
-    if job.days_per_month is some(most) and days_this_month[at] >= month.share_of(most) { continue }
-    return at
+  wanted: Size,
+) -> Size {
+  require page.size == month.last_day - month.first_day + 1
+  claim result <= wanted and is_booking(old page, page, position, result)
+  claim every offset, sold in page {
+    if may_sell(month.first_day + offset, position, jobs, working_days) {
+      sold is not none or result == wanted
+    } else {
+      sold == (old page)[offset]
+    }
   }
 
-  none
+  job = jobs[position]
+  first_day = max(month.first_day, job.first_day)
+  last_day = min(month.last_day, job.last_day else month.last_day)
+  var booked = 0
+  for day in first_day..last_day + 1 {
+    invariant booked <= wanted and is_booking(old page, page, position, booked)
+    invariant every offset, sold in page {
+      if month.first_day + offset < day
+          and may_sell(month.first_day + offset, position, jobs, working_days) {
+        sold is not none
+      } else {
+        sold == (old page)[offset]
+      }
+    }
+
+    if booked == wanted { break }
+    edit sold = page[day - month.first_day]
+    if working_days[day] and sold is none {
+      sold = position
+      booked += 1
+    }
+  }
+
+  booked
+}
+
+// The only change is that `count` free days went to this job.
+spec fn is_booking(before: [Int?], after: [Int?], position: Int, count: Int) -> Bool {
+  after.size == before.size
+    and (every offset, sold in after {
+      sold == before[offset] or (before[offset] is none and sold == position)
+    })
+    and after.count(sold => sold is not none) == before.count(sold => sold is not none) + count
+    and every job: Int {
+      days_sold(after, job) == days_sold(before, job) + if job == position { count } else { 0 }
+    }
 }
