@@ -38,6 +38,18 @@ test "a planned pay above the range counts as a higher one that was tested" {
   expect report_on(plan).contains("is 750.00 gross (600.00 net).\n\n")
 }
 
+test "a forecast that has no pay day in it advises no pay" {
+  var plan = Plan { ..certain_plan(), start: date("2027-02-11"), months: 1 }
+  plan.pay.day = 10
+  text = report_on(plan)
+  expect text.contains("No pay day falls in the forecast, so no pay was tested. Raise months.\n\n")
+  expect not text.contains("highest") and not text.contains("Monthly pay (")
+
+  // A pay day on the first day counts, and so does one in a second month.
+  expect report_on(Plan { ..plan, start: date("2027-02-10") }).contains("highest")
+  expect report_on(Plan { ..plan, months: 2 }).contains("highest")
+}
+
 test "one pay can be both the planned and the highest within the limit" {
   expect report_on(Plan { ..certain_plan(), floor: 212 })
     .contains("0.00%           212.00  planned, highest within limit\n")
