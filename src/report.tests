@@ -2,6 +2,7 @@ import ./forecast { DayRisk, LowPoint, MonthOutlook, Range, make_forecast }
 import ./money { Euros, Percent }
 import ./pay_trials { PayTrial }
 import ./plan { Bill, TaxOwed }
+import ./random_plans { random_plan }
 import ./samples { certain_plan, date }
 
 const expected_varied_report: Str = embed "../test/varied.forecast"
@@ -48,6 +49,21 @@ test "a forecast that has no pay day in it advises no pay" {
   // A pay day on the first day counts, and so does one in a second month.
   expect report_on(Plan { ..plan, start: date("2027-02-10") }).contains("highest")
   expect report_on(Plan { ..plan, months: 2 }).contains("highest")
+}
+
+test "the company could pay what it's advised to, at least once" (seed: Int) {
+  var plan = Plan { ..random_plan(seed), months: each(1, 2), risk_limit_percent: 0 }
+  plan.pay.test_up_to = 100_000
+  plan.pay.test_step = 2500
+  simulation = Simulation(plan, seed)
+  forecast = make_forecast(simulation, 1)
+  text = render(simulation, forecast)
+  most = plan.cash - plan.floor + simulation.play(1).invoices.sum(invoice => invoice.total)
+  for trial in forecast.trials {
+    if text.contains("within the limit is {show(trial.gross)} gross") {
+      expect payslip(trial.gross, plan.payroll_taxes).net <= most
+    }
+  }
 }
 
 test "one pay can be both the planned and the highest within the limit" {
