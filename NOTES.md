@@ -44,6 +44,7 @@ The report
 - Cash that's exactly at the floor isn't short, and opening cash below it is. A risk that's exactly at the limit is within it.
 - Risks are printed rounded up, to a hundredth of a percent.
 - The planned pay and `test_up_to` are always tested, even if they aren't on a step.
+- If no pay day falls in the forecast, the report says so, and neither advises nor lists any pay.
 
 Plans
 - Unknown fields, fractions of a cent and unlisted clients are refused. So is an invoice number, client or contract that's listed twice, even with other capitals or a stray space at its end.

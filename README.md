@@ -43,7 +43,7 @@ In each run:
 
 In a forecast:
 - **Any dip below the floor makes a run short,** even if cash recovers that same day, and cash that's exactly at the floor doesn't. The counts behind the headline risk, each day's risk and each pay's risk are exactly the runs that are short.
-- **The advised pay is the highest tested one within your limit.** The pays that your plan asks for are all tested, on every run, and no others are.
+- **The advised pay is the highest tested one within your limit.** The pays that your plan asks for are all tested, on every run, and no others are. That no pay is advised when the forecast has no pay day is only tested.
 
 ## What's only tested
 

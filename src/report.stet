@@ -15,13 +15,15 @@ type Report { simulation: read Simulation, plan: read Plan, forecast: read Forec
 pub fn render(simulation: Simulation, forecast: Forecast) -> Text {
   allowed = allowed_short_runs(forecast.runs, simulation.plan.risk_limit_percent)
   report = Report { simulation, plan: simulation.plan, forecast, allowed }
-  [
-    report.summary(),
-    report.cash_ranges(),
-    report.risky_dates(),
-    report.pay_trials(),
-    report.omissions(),
-  ].join("\n")
+  var sections: List<Text> = [report.summary(), report.cash_ranges(), report.risky_dates()]
+  if report.has_pay_day() { sections.push(report.pay_trials()) }
+  sections.push(report.omissions())
+  sections.join("\n")
+}
+
+// Without one, every pay has the same risk, so the trials say nothing about what she can take.
+fn Report.has_pay_day(self) -> Bool {
+  @simulation.fixed_entries.any(entry => entry.movement is :net_pay)
 }
 
 fn Report.summary(self) -> Text {
@@ -49,6 +51,10 @@ fn Report.verdict(self) -> Text {
 }
 
 fn Report.pay_advice(self) -> Text {
+  if not @has_pay_day() {
+    return "No pay day falls in the forecast, so no pay was tested. Raise months."
+  }
+
   best = @forecast.sustainable else return "No tested pay is within the limit, not even 0.00."
   advice = "The highest tested pay within the limit is {@gross_and_net(best.gross)}."
   if @forecast.trials.any(trial => trial.gross > best.gross) { return advice }
