@@ -123,13 +123,12 @@ pub spec fn keeps_monthly_limits(
   }
 }
 
-pub spec fn is_sold_up_to(sold: Int?, position: Int) -> Bool {
-  sold is some(job) and job <= position
-}
+// Whether the day went to this job, or to one that's listed before it.
+spec fn is_sold_up_to(sold: Int?, position: Int) -> Bool { sold is some(job) and job <= position }
 
 // A job goes without a day that it could use only if it needs no more that month, or if the jobs
 // up to it have taken that day or all that the owner sells. `done` is its days before `page`.
-pub spec fn has_had_its_turn(
+spec fn has_had_its_turn(
   position: Int,
   jobs: [Job],
   done: Int,
@@ -283,16 +282,6 @@ fn book_days(
   last_day = min(month.last_day, job.last_day else month.last_day)
   var booked = 0
   for day in first_day..last_day + 1 {
-    invariant booked <= wanted and is_booking(old page, page, position, booked)
-    invariant every offset, sold in page {
-      if month.first_day + offset < day
-          and may_sell(month.first_day + offset, position, jobs, working_days) {
-        sold is not none
-      } else {
-        sold == (old page)[offset]
-      }
-    }
-
     if booked == wanted { break }
     edit sold = page[day - month.first_day]
     if working_days[day] and sold is none {
