@@ -4,10 +4,14 @@
 SPEC.md is a brief. Where it's silent, the program mostly takes the cautious side.
 
 - **Is pay a salary or a dividend?** It's taken as a gross salary or board member's fee. A planned dividend and its tax can be entered as one-off bills.
-- **When is an invoice paid that's already later than its client has ever been?** The history can't say, so it's never paid in any run, and the report names it.
+- **When is an invoice paid that's already later than its client has ever been?** The history can't say, so it's never paid in any run, and the report names it. That's a cliff: if the example's invoice 2026-038 is 76 days late and not 75, the risk goes from 16% to 76%. The alternative is to ask for a guess.
 - **Which comes first on one day, money in or money out?** Money out. A bill that's only covered by that same day's receipt is a shortfall.
 - **Is VAT owed on invoicing or on payment?** On invoicing, even if the client never pays. Cash-basis VAT and bad-debt relief aren't modeled.
-- **For how long must a pay be sustained?** To the forecast's last day. This one isn't cautious: the last month's taxes fall due after that, and a pay can pass by using up savings. So the report says what it leaves out, and shows each pay's median cash at the end.
+- **For how long must a pay be sustained?** To the forecast's last day. This one isn't cautious: the last month's taxes fall due after that, and a pay can pass by using up savings. So the report says what it leaves out, and shows each pay's median cash at the end. It matters most in a short forecast: over one month, the example passes a pay of 15,100, which leaves about 4,550 in the bank and 8,700 of payroll taxes to pay. The alternative is to keep the taxes that are owed at the end above the floor too.
+- **How many days are left to sell in a partial first month?** Its share of each monthly limit, rounded down. So a retainer of one day a month gets none if the forecast starts on the 2nd, and nor does a one-day job on the 31st if it starts that day. The alternative is to ask how many days have been sold already.
+- **Should the report name won work that doesn't fit?** It doesn't, and only `replay` shows it. Days are lost when they aren't done by `until`, even all of them if `latest_start` is after it, and an unfinished fixed price earns nothing.
+- **Can a possible contract still be won once its `latest_start` has passed?** Yes, at its full chance, and it begins on the first day. This isn't cautious: an old offer that's left in the plan lowers the risk. The alternative is to refuse it unless it's at 100%.
+- **In which month is a bill's VAT deducted?** In the one when it's paid, since a bill has no invoice date. This isn't cautious for an overdue bill whose VAT was deducted before the start, so enter that one without `vat`.
 
 ## Rules that must always hold
 1. Cash reconciles to the cent: every balance is the opening cash, plus what came in, less what went out.
@@ -38,7 +42,7 @@ Bills, pay and taxes
 - An overdue tax or one-off bill is paid on the first day. A recurring bill or a pay day before the start counts as paid.
 - Pay is the same every month, and it and every bill go out even when cash is short. An overdraft costs nothing.
 - Each tax is rounded to the nearest cent, with half a cent going up. A pay of 0 owes no minimum social tax.
-- A VAT credit is set against later months, and never refunded.
+- A VAT credit is set against later months, but not against `taxes_owed`, and is never refunded.
 
 The report
 - Cash that's exactly at the floor isn't short, and opening cash below it is. A risk that's exactly at the limit is within it.

@@ -34,12 +34,12 @@ These hold for every plan and seed, whenever the runs finish. The proofs begin o
 
 In each run:
 - **Cash reconciles to the cent.** Each balance is the opening cash plus the run's entries so far, and money comes in only for an invoice.
-- **No bill, tax or month's pay is lost or doubled.** Each goes out once on each day of the forecast that it's due, and on no other. Bills and earlier taxes have your amounts, and VAT is that on the month's new invoices, less that on its bills and any credit. Working out the net pay and the payroll taxes from your rates is only tested.
+- **No bill, tax or month's pay is lost or doubled.** Each goes out once on each day of the forecast that it's due, and on no other, except that an overdue tax or one-off bill goes out on the first day. Bills and earlier taxes have your amounts, and VAT is that on the month's new invoices, less that on its bills and any credit. Working out the net pay and the payroll taxes from your rates is only tested.
 - **Each invoice is paid at most once,** in full. That its day follows the client's history is only tested, as is refusing an invoice number that you listed twice.
 - **Each contract is won at most once,** with its own price, monthly limit and end date, and a start and a size within its ranges. A start that has passed becomes the first day. One at 100% is always won, and one at 0% never is. The odds in between are only tested.
-- **Work is billed only after it's done, and just once.** An invoice for new work counts only days that were worked by its date, and its total is the price of that work plus the client's VAT. A fixed price waits for all its days, and no other work is left unbilled.
+- **Work is billed only after it's done, and just once.** An invoice for new work counts only days that were worked by its date, and its total is the price of that work plus the client's VAT. A fixed price waits for all its days, and no other work is left unbilled. That it's billed promptly, at the month's end or when a fixed price is finished, is only tested.
 - **No day is sold to two clients,** since the diary has room for one contract a day. No day is sold that you don't work, and no month passes your limit on days or a contract's.
-- **Contracts get their days in the order that you list them.** One goes without a day that it could use only if it needs no more that month, or if it and those before it have used up that day or your month's limit. That it gets the earliest days is only tested.
+- **Contracts get their days in the order that you list them.** One goes without a day that it could use only if it's finished, it's at its own monthly limit, or it and those before it have used up that day or your monthly limit. That it gets the earliest days is only tested.
 
 In a forecast:
 - **Any dip below the floor makes a run short,** even if cash recovers that same day, and cash that's exactly at the floor doesn't. The counts behind the headline risk, each day's risk and each pay's risk are exactly the runs that are short.
