@@ -3,7 +3,7 @@ import ./money { Euros, Percent }
 import ./pay_trials { PayTrial }
 import ./plan { Bill, TaxOwed }
 import ./random_plans { random_plan }
-import ./samples { certain_plan, date }
+import ./samples { certain_plan, date, example_plan }
 
 const expected_varied_report: Str = embed "../test/varied.forecast"
 
@@ -64,6 +64,14 @@ test "the company could pay what it's advised to, at least once" (seed: Int) {
       expect payslip(trial.gross, plan.payroll_taxes).net <= most
     }
   }
+}
+
+test "the advised pay leaves the money for the taxes that are due after the end" {
+  var plan = Plan { ..example_plan(), months: 1 }
+  plan.pay.test_up_to = 20_000
+  simulation = Simulation(plan, 1)
+  expect render(simulation, make_forecast(simulation, 10_000))
+    .contains("The highest tested pay within the limit is 8,000.00 gross")
 }
 
 test "one pay can be both the planned and the highest within the limit" {
