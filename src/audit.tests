@@ -1,8 +1,9 @@
 // Audits runs of random plans against a slow model, which walks the dates and counts whole cents.
 // It takes only a run's luck as given, and calls none of the program's rules.
 import time { Date }
+import ./forecast { make_forecast }
 import ./invoices { Invoice }
-import ./money { Percent }
+import ./money { Euros, Percent }
 import ./payroll
 import ./plan { Bill, Plan }
 import ./random_plans { days_after, random_plan }
@@ -122,8 +123,12 @@ fn is_settled_on(date: Date, due: Date, start: Date) -> Bool {
   date == due or (date == start and due < start)
 }
 
-// Each day's lowest and closing balance.
-fn model_balances(plan: Plan, run: Run) -> List<(Int, Int)> {
+data Books {
+  balances: List<(Int, Int)>,  // Each day's lowest and closing balance.
+  after_taxes: Int,            // What would be left if every unpaid tax went out at the end.
+}
+
+fn model_books(plan: Plan, run: Run) -> Books {
   rates = plan.payroll_taxes
   gross = plan.pay.gross.units
   insured =
@@ -137,6 +142,7 @@ fn model_balances(plan: Plan, run: Run) -> List<(Int, Int)> {
   sales = model_sales(plan, run)
   var balances = List<(Int, Int)>(), cash = plan.cash.units
   var vat_accrued = 0, vat_due = 0, payroll_accrued = 0, payroll_due = 0
+  var listed_unpaid = plan.taxes_owed.sum(tax => tax.amount.units)
   for day, date in model_dates(plan) {
     if date.day == 1 {
       vat_due = max(vat_accrued, 0)
@@ -153,6 +159,7 @@ fn model_balances(plan: Plan, run: Run) -> List<(Int, Int)> {
 
     for tax in plan.taxes_owed.filter(tax => is_settled_on(date, tax.due, plan.start)) {
       cash -= tax.amount.units
+      listed_unpaid -= tax.amount.units
     }
 
     for bill in plan.bills.filter(bill => is_due(bill, date, plan.start)) {
@@ -166,7 +173,7 @@ fn model_balances(plan: Plan, run: Run) -> List<(Int, Int)> {
     balances.push((lowest, cash))
   }
 
-  balances
+  Books { balances, after_taxes: cash - payroll_accrued - max(vat_accrued, 0) - listed_unpaid }
 }
 
 test "a run's jobs, diary, invoices and balances are the model's" (seed: Int) {
@@ -200,5 +207,27 @@ test "a run's jobs, diary, invoices and balances are the model's" (seed: Int) {
 
   pay = payroll.payslip(plan.pay.gross, plan.payroll_taxes)
   days = run.ledger.daily_balances(pay, run.diary.size)
-  expect days.map(day => (day.lowest.units, day.closing.units)) == model_balances(plan, run)
+  expect days.map(day => (day.lowest.units, day.closing.units)) == model_books(plan, run).balances
+}
+
+test "the advice is the most that leaves the floor and the tax money in enough runs" (seed: Int) {
+  var plan = random_plan(seed)
+  simulation = Simulation(plan, seed)
+  forecast = make_forecast(simulation, 5)
+  runs = List.filled_by(5, index => simulation.play(index + 1))
+  floor = plan.floor.units
+
+  var best: Euros? = none
+  for trial in forecast.trials {
+    plan.pay.gross = trial.gross
+    short_runs = runs
+      .map(run => model_books(plan, run))
+      .count(
+        books => books.after_taxes < floor or books.balances.any(((lowest, _)) => lowest < floor)
+      )
+    expect trial.short_runs == short_runs
+    if short_runs * 10_000 <= runs.size * plan.risk_limit_percent.units { best = trial.gross }
+  }
+
+  expect forecast.sustainable?.gross == best
 }
