@@ -7,7 +7,6 @@ SPEC.md is a brief. Where it's silent, the program mostly takes the cautious sid
 - **When is an invoice paid that's already later than its client has ever been?** The history can't say, so it's never paid in any run, and the report names it. That's a cliff: if the example's invoice 2026-038 is 76 days late and not 75, the risk goes from 16% to 76%. The alternative is to ask for a guess.
 - **Which comes first on one day, money in or money out?** Money out. A bill that's only covered by that same day's receipt is a shortfall.
 - **Is VAT owed on invoicing or on payment?** On invoicing, even if the client never pays. Cash-basis VAT and bad-debt relief aren't modeled.
-- **For how long must a pay be sustained?** To the forecast's last day. This one isn't cautious: the last month's taxes fall due after that, and a pay can pass by using up savings. So the report says what it leaves out, and shows each pay's median cash at the end. It matters most in a short forecast: over one month, the example passes a pay of 15,100, which leaves about 4,550 in the bank and 8,700 of payroll taxes to pay. The alternative is to keep the taxes that are owed at the end above the floor too.
 - **How many days are left to sell in a partial first month?** Its share of each monthly limit, rounded down. So a retainer of one day a month gets none if the forecast starts on the 2nd, and nor does a one-day job on the 31st if it starts that day. The alternative is to ask how many days have been sold already.
 - **Should the report name won work that doesn't fit?** It doesn't, and only `replay` shows it. Days are lost when they aren't done by `until`, even all of them if `latest_start` is after it, and an unfinished fixed price earns nothing.
 - **Can a possible contract still be won once its `latest_start` has passed?** Yes, at its full chance, and it begins on the first day. This isn't cautious: an old offer that's left in the plan lowers the risk. The alternative is to refuse it unless it's at 100%.
@@ -19,11 +18,12 @@ SPEC.md is a brief. Where it's silent, the program mostly takes the cautious sid
 3. Work is billed only after it's done, and only once.
 4. No day is sold to two clients, and no day is sold that I don't work.
 5. Any dip below the floor counts as a shortfall, even if cash later recovers.
-6. The pay that I'm told I can take is the highest tested one within my risk limit.
+6. The pay that I'm told I can take is the highest tested one within my limit, counting every run that dips or that can't cover its taxes still owed and keep the floor.
 7. The same plan and seed give the same report.
 8. Each bill, tax and month's pay that's due in the forecast goes out exactly once.
 9. A contract is won at most once, and keeps its terms.
 10. No contract loses a day to one that's listed after it.
+11. Every tax that I listed, or that a run gives rise to, either goes out in the forecast or is still owed at its end: never both, and never neither.
 
 ## Other rules
 Payments
@@ -43,8 +43,12 @@ Bills, pay and taxes
 - Pay is the same every month, and it and every bill go out even when cash is short. An overdraft costs nothing.
 - Each tax is rounded to the nearest cent, with half a cent going up. A pay of 0 owes no minimum social tax.
 - A VAT credit is set against later months, but not against `taxes_owed`, and is never refunded.
+- A run's taxes still owed are those due after the forecast's last day: payroll taxes on pay taken within it, at the pay being tested, the last month's VAT after any credit, and anything in `taxes_owed`. A credit that's left over lowers nothing.
 
 The report
+- A run is short if it dips, or if its closing cash less its taxes still owed is below the floor. Later bills and receipts don't count, so a pay can pass by using up savings.
+- The line "Counting the taxes still owed", the advice and the pay table's "Runs short" count runs that are short in either way, each once. The line "Cash dips", the cash table, the risky dates, the lowest balance and "Median end cash" describe the bank account alone.
+- If dips alone pass the limit, the report gives the date. If it's passed only with the taxes still owed, the report says that those take the risk past it.
 - Cash that's exactly at the floor isn't short, and opening cash below it is. A risk that's exactly at the limit is within it.
 - Risks are printed rounded up, to a hundredth of a percent.
 - The planned pay and `test_up_to` are always tested, even if they aren't on a step.

@@ -3,7 +3,7 @@
 import time { Date, epoch_day }
 import ./calendar { Calendar, falls_on, month_number }
 import ./counting { one_if }
-import ./ledger { Entry, Movement }
+import ./ledger { Entry, Movement, StillOwed }
 import ./money { Euros }
 import ./plan { Bill, Plan }
 
@@ -65,6 +65,15 @@ pub spec fn pays_as_planned(entries: [Entry], plan: Plan, calendar: Calendar) ->
       entries.count_of(entry) == one_if(is_planned(entry, plan, calendar))
     }
   }
+}
+
+// The listed taxes that are due after the end are still owed, and so are the taxes on the last
+// month's pay, unless that left before the start.
+pub spec fn owes_as_planned(owed: StillOwed, plan: Plan, calendar: Calendar) -> Bool {
+  end = calendar.last_date()
+  owed.earlier_taxes == plan.taxes_owed.sum(tax => if tax.due > end { tax.amount } else { 0 })
+    and owed.has_payroll_taxes
+      == (month_number(end) >= first_paid_month(plan.pay.day, calendar.first_date()))
 }
 
 // `net_vat` has each month's VAT on sales less its VAT on bills. This is what's owed for the last

@@ -28,9 +28,11 @@ spec fn ever_short(days: [DayRisk]) -> Int { days.sum(risk => risk.newly_short_r
 
 pub data LowPoint { balance: Euros, run: Int, day: Day }
 
-// `months`, `days` and `worst` are for the planned pay.
+// `short_runs`, `months`, `days` and `worst` are for the planned pay. The last three describe the
+// bank account, so only `short_runs` and the trials count the taxes that are still owed at the end.
 pub data Forecast {
   runs: RunCount,
+  short_runs: Int,
   months: List<MonthOutlook>,
   days: List<DayRisk>,
   worst: LowPoint,
@@ -58,10 +60,18 @@ pub fn Forecast.riskiest_day(self, month: Month) -> Day? {
 fn played_ledger(simulation: Simulation, run: Int) -> Ledger? { simulation.play(run).ledger }
 
 // How many of the runs numbered from `first` up to `end` dip below the floor at this pay.
-spec fn short_run_count(simulation: Simulation, first: Size, end: Size, pay: Payslip) -> Int {
+spec fn dipping_run_count(simulation: Simulation, first: Size, end: Size, pay: Payslip) -> Int {
   range_list(first, end).count(
     run => played_ledger(simulation, run) is some(ledger)
       and ledger.dips_below(pay, simulation.plan.floor)
+  )
+}
+
+// How many of them are short in either way. A run that's short in both counts once.
+spec fn short_run_count(simulation: Simulation, first: Size, end: Size, pay: Payslip) -> Int {
+  range_list(first, end).count(
+    run => played_ledger(simulation, run) is some(ledger)
+      and ledger.is_short(pay, simulation.plan.floor)
   )
 }
 
@@ -98,9 +108,10 @@ pub fn make_forecast(simulation: Simulation, runs: RunCount) -> Forecast uses no
     )
   }
 
-  // The headline risk and the risky dates count the same runs, at the planned pay.
+  // The headline risks and the risky dates count the same runs, at the planned pay.
   spec planned_pay = payslip(simulation.plan.pay.gross, simulation.plan.payroll_taxes)
-  claim ever_short(result.days) == short_run_count(simulation, 1, runs + 1, planned_pay)
+  claim result.short_runs == short_run_count(simulation, 1, runs + 1, planned_pay)
+  claim ever_short(result.days) == dipping_run_count(simulation, 1, runs + 1, planned_pay)
   claim result.days.size == simulation.calendar.day_count()
   claim every day, risk in result.days {
     is_risk_on(day, risk, simulation, 1, runs + 1, planned_pay)
@@ -139,7 +150,9 @@ pub fn make_forecast(simulation: Simulation, runs: RunCount) -> Forecast uses no
 
   sustainable = highest_sustainable(trials, allowed_short_runs(runs, plan.risk_limit_percent))
   worst = tally.worst else panic("there's at least one run, of at least one day")
-  Forecast { runs, months, days: tally.days, worst, trials, sustainable }
+  short_runs = trials.first_where(trial => trial.gross == plan.pay.gross)?.short_runs
+    else panic("the planned pay is always tested")
+  Forecast { runs, short_runs, months, days: tally.days, worst, trials, sustainable }
 }
 
 fn range_of(balances: [Euros]) -> Range {

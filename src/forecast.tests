@@ -24,12 +24,22 @@ test "cash that's exactly at the floor isn't short, and a cent less is" {
   // The lowest balance is 212, on the last day.
   at_floor = make_forecast(Simulation(Plan { ..certain_plan(), floor: 212 }, 1), 3)
   expect at_floor.days == List.filled(89, DayRisk {})
-  expect at_floor.sustainable?.gross == 1000
 
   below = make_forecast(Simulation(Plan { ..certain_plan(), floor: 212.01 }, 1), 3)
   expect below.days[..88].all(risk => risk == DayRisk {})
   expect below.days[88] == DayRisk { short_runs: 3, newly_short_runs: 3 }
   expect below.sustainable?.gross == 750
+}
+
+test "a pay that leaves exactly the floor after its taxes is advised, and not with a cent less" {
+  // With 500 more to start with, cash closes at 712, and 500 of payroll taxes are still owed.
+  plan = Plan { ..certain_plan(), cash: 2500 }
+  at_floor = make_forecast(Simulation(Plan { ..plan, floor: 212 }, 1), 3)
+  expect at_floor.short_runs == 0 and at_floor.sustainable?.gross == 1000
+
+  below = make_forecast(Simulation(Plan { ..plan, floor: 212.01 }, 1), 3)
+  expect below.short_runs == 3 and below.sustainable?.gross == 750
+  expect below.days == List.filled(89, DayRisk {})
 }
 
 test "the risk is near the one that's worked out by hand" {
@@ -52,13 +62,18 @@ test "a forecast is what its runs add up to, played one at a time" (seed: Int) {
   var best: PayTrial? = none, short_runs_before = 0
   for trial in forecast.trials {
     pay = payslip(trial.gross, plan.payroll_taxes)
-    expect trial.short_runs == ledgers.count(
-      ledger => plan.cash < plan.floor or ledger.balances(pay).any(cash => cash < plan.floor)
+    never_dip = ledgers.filter(
+      ledger => plan.cash >= plan.floor and ledger.balances(pay).all(cash => cash >= plan.floor)
     )
+    expect trial.short_runs
+      == 21 - never_dip.count(
+        ledger => ledger.closing(pay) - ledger.still_owed.total(pay) >= plan.floor
+      )
     expect trial.median_closing == ledgers.map(ledger => ledger.closing(pay)).sorted()[10]
     if trial.short_runs * 100 <= 21 * plan.risk_limit_percent.to_int(:down) { best = trial }
     if trial.gross == plan.pay.gross {
-      expect trial.short_runs == forecast.short_runs_by(forecast.days.size - 1)
+      expect forecast.short_runs == trial.short_runs
+      expect forecast.short_runs_by(forecast.days.size - 1) == 21 - never_dip.size
     }
 
     // More pay is never safer.

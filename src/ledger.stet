@@ -1,5 +1,5 @@
-// The bank account in one run. A ledger says when pay leaves, but not how much, so that every
-// tested pay can be tried on the very same run.
+// The bank account in one run, and the taxes that are still owed at its end. A ledger says when pay
+// leaves, but not how much, so that every tested pay can be tried on the very same run.
 import ./calendar { Day }
 import ./money { Euros }
 import ./payroll { Payslip }
@@ -47,7 +47,24 @@ pub spec fn exact_change(entry: Entry, pay: Payslip) -> Euros {
   }
 }
 
-pub type Ledger { pub readonly opening: Euros, pub readonly entries: List<Entry> }
+// The taxes that are due after the forecast's last day. `earlier_taxes` are from the plan's list.
+pub data StillOwed { earlier_taxes: Euros, vat: Euros, has_payroll_taxes: Bool }
+
+pub fn StillOwed.total(self, pay: Payslip) -> Euros {
+  claim result == @exact_total(pay)
+
+  @earlier_taxes + @vat + if @has_payroll_taxes { pay.taxes } else { 0 }
+}
+
+pub spec fn StillOwed.exact_total(self, pay: Payslip) -> Euros {
+  @earlier_taxes + @vat + if @has_payroll_taxes { pay.taxes } else { 0 }
+}
+
+pub type Ledger {
+  pub readonly opening: Euros,
+  pub readonly entries: List<Entry>,
+  pub readonly still_owed: StillOwed,
+}
   claim every later in 0..@entries.size {
     every earlier in 0..later { may_precede(@entries[earlier], @entries[later]) }
   }
@@ -58,11 +75,12 @@ pub spec fn may_precede(a: Entry, b: Entry) -> Bool {
     or (a.day == b.day and (b.movement is :receipt(_, _) or a.movement is not :receipt(_, _)))
 }
 
-pub fn Ledger.new(opening: Euros, take entries: List<Entry>) -> Ledger {
+pub fn Ledger.new(opening: Euros, take entries: List<Entry>, still_owed: StillOwed) -> Ledger {
   claim result.opening == opening and is_permutation(result.entries, old entries)
+  claim result.still_owed == still_owed
 
   entries.sort_by(entry => (entry.day, entry.is_receipt()))
-  Ledger { opening, entries }
+  Ledger { opening, entries, still_owed }
 }
 
 // The balance once the first `count` entries have been posted.
@@ -95,8 +113,14 @@ pub spec fn Ledger.dips_below(self, pay: Payslip, floor: Euros) -> Bool {
   any count in 0..=@entries.size { @balance_after(count, pay) < floor }
 }
 
+// A run is short if it dips, or if it can't cover its taxes still owed and keep the floor.
+pub spec fn Ledger.is_short(self, pay: Payslip, floor: Euros) -> Bool {
+  @dips_below(pay, floor)
+    or @balance_after(@entries.size, pay) - @still_owed.exact_total(pay) < floor
+}
+
 pub fn Ledger.falls_short(self, pay: Payslip, floor: Euros) -> Bool {
-  claim result == @dips_below(pay, floor)
+  claim result == @is_short(pay, floor)
 
   var balance = @opening
   for at, entry in @entries {
@@ -106,7 +130,7 @@ pub fn Ledger.falls_short(self, pay: Payslip, floor: Euros) -> Bool {
     balance += entry.change(pay)
   }
 
-  balance < floor
+  balance < floor or balance - @still_owed.total(pay) < floor
 }
 
 // `lowest` takes in the balance that the day began with.
@@ -132,7 +156,7 @@ pub spec fn Ledger.first_dips_on(self, day: Day, pay: Payslip, floor: Euros) -> 
     and every earlier in 0..day { not @is_short_on(earlier, pay, floor) }
 }
 
-// No dip falls between two days, so the days' lows tell the same story as `falls_short`.
+// No dip falls between two days, so the days' lows tell the same story as `dips_below`.
 pub proof fn daily_lows_show_every_dip(
   ledger: Ledger,
   pay: Payslip,

@@ -36,11 +36,21 @@ test "the example's forecast repeats with its seed, and changes with another" wi
 
 test "--pay takes the place of the planned pay, and is tested too" with scenarios {
   with_tool(() => {
-    expect run_command("forecast certain --runs 1 --pay 800.50").stdout.lines()[2..6] == [
+    expect run_command("forecast certain --runs 1 --pay 790.50").stdout.lines()[2..7] == [
+      "Your planned monthly pay is 790.50 gross (632.40 net).",
+      "Cash dips below the floor of 500.00 in 0.00% of runs.",
+      "Counting the taxes still owed at the end, 0.00% of runs are short.",
+      "That's within your limit of 5.00%.",
+      "The highest tested pay within the limit is 790.50 gross (632.40 net).",
+    ]
+
+    // This closes at 890.30, with 400.25 of payroll taxes to pay.
+    expect run_command("forecast certain --runs 1 --pay 800.50").stdout.lines()[2..7] == [
       "Your planned monthly pay is 800.50 gross (640.40 net).",
       "Cash dips below the floor of 500.00 in 0.00% of runs.",
-      "That's within your limit of 5.00%.",
-      "The highest tested pay within the limit is 800.50 gross (640.40 net).",
+      "Counting the taxes still owed at the end, 100.00% of runs are short.",
+      "Those taxes take the risk past your limit of 5.00%.",
+      "The highest tested pay within the limit is 750.00 gross (600.00 net).",
     ]
   })
 }

@@ -1,12 +1,12 @@
-// What leaves the account, and when.
+// What leaves the account and when, and which taxes haven't left by the end.
 import time { Date }
 import ./calendar { Calendar, Day, DayOfMonth, Month, month_number }
 import ./counting { one_if }
 import ./dues {
   first_paid_month, is_bill_due, is_planned, is_settled_on, pays_as_planned, periods_until,
-  is_vat_due, pays_vat, vat_owed,
+  is_vat_due, owes_as_planned, pays_vat, vat_owed,
 }
-import ./ledger { Entry, is_outgoing }
+import ./ledger { Entry, StillOwed, is_outgoing }
 import ./money { Euros }
 import ./plan { Bill, Plan }
 
@@ -16,6 +16,18 @@ pub fn fixed_entries(plan: Plan, calendar: Calendar) -> List<Entry> {
   claim pays_as_planned(result, plan, calendar)
 
   earlier_tax_entries(plan, calendar) + bill_entries(plan, calendar) + pay_entries(plan, calendar)
+}
+
+// What every run still owes at its end. That leaves out VAT, which depends on the run.
+pub fn fixed_still_owed(plan: Plan, calendar: Calendar) -> StillOwed {
+  claim owes_as_planned(result, plan, calendar)
+
+  end = calendar.last_date()
+  StillOwed {
+    earlier_taxes: plan.taxes_owed.filter(tax => tax.due > end).sum(tax => tax.amount),
+    vat: 0,
+    has_payroll_taxes: end.with_day(plan.pay.day) >= calendar.first_date(),
+  }
 }
 
 fn earlier_tax_entries(plan: Plan, calendar: Calendar) -> List<Entry> {
@@ -187,11 +199,14 @@ pub spec fn monthly_totals(items: [VatItem], calendar: Calendar) -> [Euros] {
   range_list(0, calendar.month_count()).map(month => month_total(items, calendar, month))
 }
 
+pub data VatPayments { entries: List<Entry>, still_owed: Euros }
+
 // Each month's VAT is due in the next. A credit isn't refunded, but is set against later months.
-pub fn vat_entries(items: [VatItem], calendar: Calendar, due_day: DayOfMonth) -> List<Entry> {
-  claim every entry in result { entry.movement is :vat(amount) and amount > 0 }
+pub fn vat_payments(items: [VatItem], calendar: Calendar, due_day: DayOfMonth) -> VatPayments {
+  claim every entry in result.entries { entry.movement is :vat(amount) and amount > 0 }
   spec net_vat = monthly_totals(items, calendar)
-  claim pays_vat(result, net_vat, calendar, due_day)
+  claim pays_vat(result.entries, net_vat, calendar, due_day)
+  claim result.still_owed == max(vat_owed(net_vat), 0)
 
   var entries = List<Entry>(), owed: Euros = 0
   for at, month in calendar.months() {
@@ -215,5 +230,5 @@ pub fn vat_entries(items: [VatItem], calendar: Calendar, due_day: DayOfMonth) ->
     }
   }
 
-  entries
+  VatPayments { entries, still_owed: max(owed, 0) }
 }

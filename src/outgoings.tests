@@ -49,6 +49,18 @@ test "overdue tax is paid at once, and payroll taxes follow only a pay day in th
   ]
 }
 
+test "payroll taxes are still owed only on pay that's taken in the forecast" {
+  var plan = Plan { ..example_plan(), months: 1 }
+  plan.pay.day = 11
+  expect fixed_still_owed(plan, plan.calendar())
+    == StillOwed { earlier_taxes: 480, vat: 0, has_payroll_taxes: true }
+  plan.pay.day = 10
+  expect not fixed_still_owed(plan, plan.calendar()).has_payroll_taxes
+  plan.months = 2
+  expect fixed_still_owed(plan, plan.calendar())
+    == StillOwed { earlier_taxes: 0, vat: 0, has_payroll_taxes: true }
+}
+
 test "VAT is due in the next month, less any credit from earlier ones" {
   calendar = calendar_from("2027-01-01", 4)
   items = [
@@ -58,6 +70,11 @@ test "VAT is due in the next month, less any credit from earlier ones" {
     VatItem { day: 59, amount: 100 },
     VatItem { day: 90, amount: 999 },
   ]
-  expect dated(vat_entries(items, calendar, 20), calendar)
-    == [("2027-02-20", :vat(200)), ("2027-04-20", :vat(40))]
+  vat = vat_payments(items, calendar, 20)
+  expect dated(vat.entries, calendar) == [("2027-02-20", :vat(200)), ("2027-04-20", :vat(40))]
+  expect vat.still_owed == 999
+
+  // February ends with a credit, which isn't owed to the company but does lower March's VAT.
+  expect vat_payments(items, calendar_from("2027-01-01", 2), 20).still_owed == 0
+  expect vat_payments(items, calendar_from("2027-01-01", 3), 20).still_owed == 40
 }

@@ -35,6 +35,7 @@ fn Report.summary(self) -> Text {
 
     Your planned monthly pay is {@gross_and_net(@plan.pay.gross)}.
     Cash dips below the floor of {show(@plan.floor)} in {risk} of runs.
+    Counting the taxes still owed at the end, {@share(@forecast.short_runs)} of runs are short.
     {@verdict()}
     {@pay_advice()}
 
@@ -47,6 +48,7 @@ fn Report.verdict(self) -> Text {
     if @forecast.short_runs_by(day) > @allowed { return "The risk passes {limit} on {date}." }
   }
 
+  if @forecast.short_runs > @allowed { return "Those taxes take the risk past {limit}." }
   "That's within {limit}."
 }
 
@@ -151,7 +153,7 @@ fn Report.pay_trials(self) -> Text {
 
 fn Report.omissions(self) -> Text {
   calendar = @simulation.calendar
-  var text = "Not counted\n- Money that moves after {calendar.last_date()}, such as the last month's taxes.\n"
+  var text = "Not counted\n- Money that moves after {calendar.last_date()}, apart from the taxes still owed.\n"
   for invoice in @plan.invoices {
     if lateness.is_past_hope(@plan.client(invoice.client), calendar.day_of(invoice.due)) {
       text.add(

@@ -75,8 +75,8 @@ test "the advised pay leaves the money for the taxes that are due after the end"
 }
 
 test "one pay can be both the planned and the highest within the limit" {
-  expect report_on(Plan { ..certain_plan(), floor: 212 })
-    .contains("0.00%           212.00  planned, highest within limit\n")
+  expect report_on(Plan { ..certain_plan(), cash: 2500, floor: 212 })
+    .contains("0.00%           712.00  planned, highest within limit\n")
 }
 
 test "a risky date names all that's due on it" {
@@ -106,14 +106,18 @@ fn varied_forecast() -> Forecast {
     closing: Range { bad: 900 - decline, median: 3000 - decline, good: 5000 - decline },
   })
 
-  trials = List.filled_by(16, steps => PayTrial {
+  var trials = List.filled_by(16, steps => PayTrial {
     gross: Euros(100 * steps),
     short_runs: 2 + 2 * steps,
     median_closing: Euros(6100 - 340 * steps),
   })
 
+  // At the planned pay, 22 runs dip, and three more can't cover their taxes.
+  short_runs = 25
+  trials[10].short_runs = short_runs
+
   worst = LowPoint { balance: -12.34, run: 137, day: 58 }
-  Forecast { runs: 200, months, days, worst, trials, sustainable: trials[4] }
+  Forecast { runs: 200, short_runs, months, days, worst, trials, sustainable: trials[4] }
 }
 
 test "the whole report, for runs that differ" {
@@ -122,7 +126,7 @@ test "the whole report, for runs that differ" {
 
 fn verdict_at(risk_limit_percent: Percent) -> Text {
   simulation = Simulation(Plan { ..certain_plan(), risk_limit_percent }, 1)
-  render(simulation, varied_forecast()).lines()[4]
+  render(simulation, varied_forecast()).lines()[5]
 }
 
 test verdict_at {
@@ -131,5 +135,7 @@ test verdict_at {
   4.99  => "The risk passes your limit of 4.99% on 2027-03-05."
   5     => "The risk passes your limit of 5.00% on 2027-03-10."
   10.99 => "The risk passes your limit of 10.99% on 2027-04-30."
-  11    => "That's within your limit of 11.00%."
+  11    => "Those taxes take the risk past your limit of 11.00%."
+  12.49 => "Those taxes take the risk past your limit of 12.49%."
+  12.5  => "That's within your limit of 12.50%."
 }

@@ -1,12 +1,12 @@
 // Plays one run, in which work is won, done, billed and paid.
 import random
 import ./calendar { Calendar, Month }
-import ./dues { pays_as_planned, pays_vat }
+import ./dues { owes_as_planned, pays_as_planned, pays_vat, vat_owed }
 import ./invoices {
   Invoice, bills_all_work_done, bills_no_day_twice, bills_on_clients_terms, bills_only_work_done,
   draw_invoices, lists_open_once, pays_each_once, receipts, receipts_match,
 }
-import ./ledger { Entry, Ledger, is_outgoing }
+import ./ledger { Entry, Ledger, StillOwed, is_outgoing }
 import ./money { Euros }
 import ./outgoings { VatItem, month_total, monthly_totals }
 import ./plan { Plan }
@@ -20,11 +20,13 @@ pub type Simulation {
   pub readonly months: List<Month>,
   pub readonly working_days: List<Bool>,
   pub readonly fixed_entries: List<Entry>,
+  fixed_still_owed: StillOwed,
 }
   claim @calendar.spans(@plan.start, @plan.months) and @calendar.is_split_into(@months)
   claim @working_days == @calendar.dates.map(date => work.works_on(date, @plan.work))
   claim every entry in @fixed_entries { is_outgoing(entry) and entry.movement is not :vat(_) }
   claim pays_as_planned(@fixed_entries, @plan, @calendar)
+  claim owes_as_planned(@fixed_still_owed, @plan, @calendar)
 
 pub fn Simulation.new(take plan: Plan, seed: Int) -> Simulation {
   claim result.plan == old plan and result.seed == seed
@@ -33,7 +35,8 @@ pub fn Simulation.new(take plan: Plan, seed: Int) -> Simulation {
   months = calendar.months()
   working_days = calendar.dates.map(date => work.is_working_day(plan.work, date))
   fixed_entries = outgoings.fixed_entries(plan, calendar)
-  Simulation { plan, seed, calendar, months, working_days, fixed_entries }
+  fixed_still_owed = outgoings.fixed_still_owed(plan, calendar)
+  Simulation { plan, seed, calendar, months, working_days, fixed_entries, fixed_still_owed }
 }
 
 pub data Run { jobs: List<Job>, diary: Diary, invoices: List<Invoice>, ledger: Ledger }
@@ -70,6 +73,10 @@ pub fn Simulation.play(self, number: Int) -> Run uses nothing {
   // No bill, tax or month's pay is lost or doubled.
   claim pays_as_planned(result.ledger.entries, @plan, @calendar)
   claim pays_vat(result.ledger.entries, @net_vat(result.invoices), @calendar, @plan.vat.due_day)
+
+  // The taxes that are due after the end are still owed. A VAT credit that's left lowers nothing.
+  claim owes_as_planned(result.ledger.still_owed, @plan, @calendar)
+  claim result.ledger.still_owed.vat == max(vat_owed(@net_vat(result.invoices)), 0)
 
   // Each contract is won at most once, and on its own terms.
   claim work.are_won_from(result.jobs, @plan.contracts, @calendar)
@@ -117,11 +124,14 @@ fn Simulation.ledger_for(self, invoices: [Invoice]) -> Ledger {
   claim receipts_match(result.entries, invoices)
   claim pays_as_planned(result.entries, @plan, @calendar)
   claim pays_vat(result.entries, @net_vat(invoices), @calendar, @plan.vat.due_day)
+  claim owes_as_planned(result.still_owed, @plan, @calendar)
+  claim result.still_owed.vat == max(vat_owed(@net_vat(invoices)), 0)
 
+  vat = outgoings.vat_payments(@vat_items(invoices), @calendar, @plan.vat.due_day)
   var entries = receipts(invoices, @calendar.day_count())
   entries.extend(@fixed_entries)
-  entries.append(outgoings.vat_entries(@vat_items(invoices), @calendar, @plan.vat.due_day))
-  Ledger(@plan.cash, entries)
+  entries.extend(vat.entries)
+  Ledger(@plan.cash, entries, StillOwed { ..@fixed_still_owed, vat: vat.still_owed })
 }
 
 // The VAT in open invoices isn't here, since the owner lists it in taxes_owed.

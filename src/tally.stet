@@ -29,7 +29,7 @@ spec fn Tally.counts_runs(
 ) -> Bool {
   @days.size == simulation.calendar.day_count()
     and (every day, risk in @days { is_risk_on(day, risk, simulation, first, end, planned) })
-    and ever_short(@days) == short_run_count(simulation, first, end, planned)
+    and ever_short(@days) == dipping_run_count(simulation, first, end, planned)
     and @short_runs_by_pay.size == tested.size
     and every at, pay in tested {
       @short_runs_by_pay[at] == short_run_count(simulation, first, end, pay)
@@ -103,7 +103,7 @@ fn tally_runs(
 fn Tally.add_shortfalls(edit self, ledger: Ledger, tested: [Payslip], floor: Euros) {
   require @short_runs_by_pay.size == tested.size
   claim every at, pay in tested {
-    @short_runs_by_pay[at] == (old @short_runs_by_pay)[at] + one_if(ledger.dips_below(pay, floor))
+    @short_runs_by_pay[at] == (old @short_runs_by_pay)[at] + one_if(ledger.is_short(pay, floor))
   }
 
   for at, pay in tested {

@@ -2,6 +2,7 @@ Cash runway from 2027-02-01 to 2027-04-30, in euros (20 runs, seed 1)
 
 Your planned monthly pay is 1,000.00 gross (800.00 net).
 Cash dips below the floor of 500.00 in 100.00% of runs.
+Counting the taxes still owed at the end, 100.00% of runs are short.
 The risk passes your limit of 5.00% on 2027-03-20.
 The highest tested pay within the limit is 750.00 gross (600.00 net).
 
@@ -29,5 +30,5 @@ Monthly pay (7 amounts tested on the same runs)
 1,500.00  1,200.00   1,950.00     100.00%        -1,488.00
 
 Not counted
-- Money that moves after 2027-04-30, such as the last month's taxes.
+- Money that moves after 2027-04-30, apart from the taxes still owed.
 - Invoice 3 for 99.99: Tamm has never paid this late.

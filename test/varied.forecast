@@ -2,6 +2,7 @@ Cash runway from 2027-02-01 to 2027-04-30, in euros (200 runs, seed 4)
 
 Your planned monthly pay is 1,000.00 gross (800.00 net).
 Cash dips below the floor of 500.00 in 11.00% of runs.
+Counting the taxes still owed at the end, 12.50% of runs are short.
 The risk passes your limit of 5.00% on 2027-03-10.
 The highest tested pay within the limit is 400.00 gross (320.00 net).
 
@@ -28,8 +29,8 @@ Monthly pay (16 amounts tested on the same runs)
   500.00  400.00     650.00       6.00%         4,400.00
   600.00  480.00     780.00       7.00%         4,060.00
   700.00  560.00     910.00       8.00%         3,720.00
-1,000.00  800.00   1,300.00      11.00%         2,700.00  planned
+1,000.00  800.00   1,300.00      12.50%         2,700.00  planned
 
 Not counted
-- Money that moves after 2027-04-30, such as the last month's taxes.
+- Money that moves after 2027-04-30, apart from the taxes still owed.
 - Invoice 3 for 99.99: Tamm has never paid this late.
