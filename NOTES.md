@@ -53,6 +53,7 @@ The report
 - Risks are printed rounded up, to a hundredth of a percent.
 - The planned pay and `test_up_to` are always tested, even if they aren't on a step.
 - If no pay day falls in the forecast, the report says so, and neither advises nor lists any pay.
+- `replay` ends with the closing cash less the taxes still owed, marked `short` only if that result is below the floor.
 
 Plans
 - Unknown fields, fractions of a cent and unlisted clients are refused. So is an invoice number, client or contract that's listed twice, even with other capitals or a stray space at its end.

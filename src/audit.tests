@@ -207,7 +207,9 @@ test "a run's jobs, diary, invoices and balances are the model's" (seed: Int) {
 
   pay = payroll.payslip(plan.pay.gross, plan.payroll_taxes)
   days = run.ledger.daily_balances(pay, run.diary.size)
-  expect days.map(day => (day.lowest.units, day.closing.units)) == model_books(plan, run).balances
+  books = model_books(plan, run)
+  expect days.map(day => (day.lowest.units, day.closing.units)) == books.balances
+  expect (run.ledger.closing(pay) - run.ledger.still_owed.total(pay)).units == books.after_taxes
 }
 
 test "the advice is the most that leaves the floor and the tax money in enough runs" (seed: Int) {

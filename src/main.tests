@@ -19,7 +19,8 @@ test "the whole replay, for the same plan" with scenarios {
   with_tool(() => {
     expect run_command("replay certain --run 2 --seed 9")
       == CommandResult { stdout: expected_replay }
-    expect run_command("replay certain --pay 750").stdout.ends_with("= closing 1,062.00\n")
+    expect run_command("replay certain --pay 750").stdout
+      .ends_with("= closing 1,062.00\nClosing 1,062.00 - taxes still owed 375.00 = 687.00\n")
   })
 }
 

@@ -4,7 +4,7 @@ import ./calendar { Day }
 import ./invoices { Invoice }
 import ./ledger { Movement }
 import ./money { Euros, show }
-import ./payroll { payslip }
+import ./payroll { Payslip, payslip }
 import ./plan { Plan }
 import ./report { movement_name }
 import ./simulation { Run, Simulation }
@@ -69,6 +69,15 @@ fn Statement.account(self) -> Text {
   unicode.format_table(rows, [:left, :left, :right, :right])
     + "\nOpening {show(ledger.opening)} + in {show(money_in)} - out {show(money_out)}"
     + " = closing {show(ledger.closing(pay))}\n"
+    + @after_taxes(pay)
+}
+
+fn Statement.after_taxes(self, pay: Payslip) -> Text {
+  closing = @run.ledger.closing(pay)
+  owed = @run.ledger.still_owed.total(pay)
+  left = closing - owed
+  mark = if left < @plan.floor { "  short" } else { "" }
+  "Closing {show(closing)} - taxes still owed {show(owed)} = {show(left)}{mark}\n"
 }
 
 fn Statement.account_row(self, day: Day, name: Str, amount: Str, balance: Euros) -> List<Text> {

@@ -46,7 +46,7 @@ test "a replay shows the size that its own run drew, and each invoice's part of 
 // and 212.
 fn short_dates(floor: Balance) -> Text {
   lines = render(Simulation(Plan { ..certain_plan(), floor }, 1), 1).lines()
-  lines.filter(line => line.ends_with("short")).map(line => line[5..10]).join(" ")
+  lines[..lines.size - 1].filter(line => line.ends_with("short")).map(line => line[5..10]).join(" ")
 }
 
 test short_dates {
@@ -60,4 +60,12 @@ test "opening cash is marked short only below the floor" {
   expect render(Simulation(Plan { ..certain_plan(), floor: 2000 }, 1), 1).contains(" 2,000.00\n")
   expect render(Simulation(Plan { ..certain_plan(), floor: 2000.01 }, 1), 1)
     .contains(" 2,000.00  short\n")
+}
+
+test "the last line is marked short only if its own result is below the floor" {
+  // Cash dips to 272 in March, and then closes with 500 of payroll taxes and 192 of VAT to pay.
+  plan = Plan { ..certain_plan(), months: 2 }
+  sum = "\nClosing 1,952.00 - taxes still owed 692.00 = 1,260.00"
+  expect render(Simulation(Plan { ..plan, floor: 1260 }, 1), 1).ends_with("{sum}\n")
+  expect render(Simulation(Plan { ..plan, floor: 1260.01 }, 1), 1).ends_with("{sum}  short\n")
 }

@@ -27,3 +27,4 @@ Date        Entry                  Amount   Balance
 2027-04-30  Net pay               -800.00    212.00  short
 
 Opening 2,000.00 + in 3,100.00 - out 4,888.00 = closing 212.00
+Closing 212.00 - taxes still owed 500.00 = -288.00  short

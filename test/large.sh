@@ -15,7 +15,7 @@ cat > plan.jsonc << END
     "social_tax_percent": 100, "social_tax_minimum_base": $most, "due_day": 10
   },
   "vat": { "percent": 100, "due_day": 20 },
-  "taxes_owed": [],
+  "taxes_owed": [$(repeat 200 '{"name": "&", "amount": '$most', "due": "9999-12-31"}')],
   "work": { "weekdays": ["mon", "tue", "wed", "thu", "fri", "sat", "sun"], "days_per_month": 31 },
   "clients": [$(repeat 200 '{"name": "&", "terms_days": 30, "past_delays": [0, &, 36500]}')],
   "invoices": [$(repeat 200 '{"number": "&", "client": "&", "total": &.01, "due": "2027-01-01"}')],
@@ -30,7 +30,8 @@ grep -q '10,001 amounts tested' report
 
 # Add the printed entries up again, in cents.
 "$PROGRAM" replay plan.jsonc | tr -d ',.' | sed 's/  short$//' > replay
-sed '1,/Opening cash/d' replay | awk -v cash="${most}00" '
+sed '1,/Opening cash/d' replay | awk -v cash="${most}00" -v most="${most}00" '
   /^2/ { cash += $(NF - 1); entries += 1; if (cash != $NF + 0) wrong = 1 }
   /^Opening/ { closes = (cash == $NF + 0 && $2 + $5 - $8 == cash) }
-  END { exit wrong || !closes || entries < 5000 }'
+  /^Closing/ { owes = ($2 == cash && $7 > 200 * most && $2 - $7 == $NF + 0) }
+  END { exit wrong || !closes || !owes || entries < 5000 }'
