@@ -4,9 +4,20 @@ import ./samples { certain_text }
 
 const expected_forecast: Str = embed "../test/certain.forecast"
 const expected_replay: Str = embed "../test/certain.replay"
+const one_month_text: Str = embed "../test/one_month.jsonc"
+const one_month_forecast: Str = embed "../test/one_month.forecast"
+const vat_credit_replay: Str = embed "../test/vat_credit.replay"
+const owing_text: Str = embed "../test/owing.jsonc"
+const owing_forecast: Str = embed "../test/owing.forecast"
+const owing_replay: Str = embed "../test/owing.replay"
 
 fn with_tool(scene: fn()) {
   scenarios.run(main, autostart: false, files: [("certain", certain_text)], scene)
+}
+
+// The one-month plan, with a list that it otherwise leaves out.
+fn one_month_with(field: Str, items: [Str]) -> Text {
+  one_month_text.replace(`"clients"`, "\"{field}\": [{items.join(", ")}], \"clients\"")
 }
 
 test "the whole report, for the plan that's worked out by hand" with scenarios {
@@ -21,6 +32,29 @@ test "the whole replay, for the same plan" with scenarios {
       == CommandResult { stdout: expected_replay }
     expect run_command("replay certain --pay 750").stdout
       .ends_with("= closing 1,062.00\nClosing 1,062.00 - taxes still owed 375.00 = 687.00\n")
+  })
+}
+
+test "a pay that never dips is still too much if it spends its taxes" with scenarios {
+  with_tool(() => {
+    write_file("plan", one_month_text)
+    expect run_command("forecast plan --runs 20") == CommandResult { stdout: one_month_forecast }
+  })
+}
+
+test "a VAT credit that's left over doesn't lower the other taxes" with scenarios {
+  with_tool(() => {
+    desk = `{"name": "Desk", "total": 248, "vat": 48, "due": "2027-02-05", "repeats": "monthly"}`
+    write_file("plan", one_month_with("bills", [desk]).replace("3100", "3348"))
+    expect run_command("replay plan") == CommandResult { stdout: vat_credit_replay }
+  })
+}
+
+test "each kind of tax that's due after the end counts, and a later bill doesn't" with scenarios {
+  with_tool(() => {
+    write_file("plan", owing_text)
+    expect run_command("forecast plan --runs 20") == CommandResult { stdout: owing_forecast }
+    expect run_command("replay plan") == CommandResult { stdout: owing_replay }
   })
 }
 
@@ -66,5 +100,34 @@ test "a bad plan exits with 1, and a missing file or a bad option with 2" with s
     expect run_command("forecast certain --runs 0").exit_code == 2
     expect run_command("forecast certain --pay -1").exit_code == 2
     expect run_command("--help").stdout.contains("usage")
+  })
+}
+
+// Four days of work for the one-month plan's client. `dates` has the fields that say when.
+fn contract(name: Str, chance: Str, dates: Str) -> Text {
+  terms = `"client": "Kask", "price": {"per_day": 500}, "days": 4`
+  "\{\"name\": \"{name}\", \"chance_percent\": {chance}, {terms}, {dates}}"
+}
+
+test "both commands refuse an offer that should have started already" with scenarios {
+  with_tool(() => {
+    write_file("range", one_month_with("contracts", [
+      contract("Signed", "100", `"start": "2027-01-04"`),
+      contract("Old offer", "70", `"start": "2027-01-04", "latest_start": "2027-01-31"`),
+    ]))
+    write_file("day", one_month_with("contracts", [
+      contract("Workshop", "99.5", `"start": "2027-01-31"`),
+    ]))
+
+    reason = "had to start by 2027-01-31, before the plan's start."
+    advice = "Update its dates, or make its chance_percent 0 or 100"
+    for command in ["forecast", "replay"] {
+      for (file, name) in [("range", "Old offer"), ("day", "Workshop")] {
+        expect run_command("{command} {file}") == CommandResult {
+          exit_code: 1,
+          stderr: "runway: contract \"{name}\" {reason} {advice}\n",
+        }
+      }
+    }
   })
 }
