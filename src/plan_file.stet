@@ -7,6 +7,15 @@ import ./plan { Plan }
 pub data InvalidPlan { message: Text }
 
 pub fn parse(text: Str) -> Plan {
+  // No run can win an offer whose time has passed.
+  claim if succeeds {
+    every contract in result.contracts {
+      if 0 < contract.chance_percent < 100 {
+        (contract.latest_start else contract.start) >= result.start
+      }
+    }
+  }
+
   // Comments become spaces, so an error's offset still fits the original text.
   plan = json.decode_strict<Plan>(json.make_strict(text, :text)) catch e {
     fail InvalidPlan { message: with_line_number(e, text) }

@@ -1,3 +1,6 @@
+import random
+import ./money { Percent }
+import ./random_plans { days_after, random_plan }
 import ./samples { example_text }
 
 // What's wrong with the example once `from` is replaced by `to`.
@@ -25,6 +28,34 @@ test "a client has to be listed" {
     == `invoice "2026-031": "Idu OÜ" isn't among the clients`
   expect complaint(`"name": "Koivu Oy"`, `"name": "Koivu"`)
     == `contract "Data migration": "Koivu Oy" isn't among the clients`
+}
+
+test "a plan is refused for its first offer that has no day left to start on" (seed: Int) {
+  var plan = random_plan(seed), rng = random.new(seed)
+  chances: List<Percent> = [0, 0.01, 50, 99.99, 100]
+  var forgotten = List<Text>()
+  for edit contract in plan.contracts {
+    contract.chance_percent = chances[rng.below(chances.size)]
+    contract.start = days_after(plan.start, rng.between(-3, 1))
+    contract.latest_start = if rng.chance(0.5) {
+      days_after(contract.start, rng.below(4))
+    } else {
+      none
+    }
+
+    contract.until = none
+
+    is_decided = contract.chance_percent == 0 or contract.chance_percent == 100
+    starts = contract.start.through(contract.latest_start else contract.start)
+    if not is_decided and starts.all(date => date < plan.start) { forgotten.push(contract.name) }
+  }
+
+  _ = parse(json.encode(plan)) catch e {
+    expect forgotten.first() is some(name) and e.message.starts_with("contract \"{name}\" had to")
+    return
+  }
+
+  expect forgotten.is_empty()
 }
 
 test "a mistake is refused with its line and its reason" {
