@@ -9,7 +9,6 @@ SPEC.md is a brief. Where it's silent, the program mostly takes the cautious sid
 - **Is VAT owed on invoicing or on payment?** On invoicing, even if the client never pays. Cash-basis VAT and bad-debt relief aren't modeled.
 - **How many days are left to sell in a partial first month?** Its share of each monthly limit, rounded down. So a retainer of one day a month gets none if the forecast starts on the 2nd, and nor does a one-day job on the 31st if it starts that day. The alternative is to ask how many days have been sold already.
 - **Should the report name won work that doesn't fit?** It doesn't, and only `replay` shows it. Days are lost when they aren't done by `until`, even all of them if `latest_start` is after it, and an unfinished fixed price earns nothing.
-- **Can a possible contract still be won once its `latest_start` has passed?** Yes, at its full chance, and it begins on the first day. This isn't cautious: an old offer that's left in the plan lowers the risk. The alternative is to refuse it unless it's at 100%.
 - **In which month is a bill's VAT deducted?** In the one when it's paid, since a bill has no invoice date. This isn't cautious for an overdue bill whose VAT was deducted before the start, so enter that one without `vat`.
 
 ## Rules that must always hold
@@ -34,7 +33,7 @@ Payments
 
 Work
 - In each month, the contracts take turns to book their earliest free days. So days are kept for one that starts late in the month, if it's won and listed earlier.
-- A contract whose start has passed begins on the forecast's first day.
+- A contract whose `start` has passed can begin from the forecast's first day, at its full chance, unless it's refused as out of date (see Plans).
 - A partial first month gets its share of each monthly limit on days, rounded down.
 - Days at a day rate that were worked before the start aren't billed. The owner enters them as an open invoice.
 
@@ -57,4 +56,5 @@ The report
 
 Plans
 - Unknown fields, fractions of a cent and unlisted clients are refused. So is an invoice number, client or contract that's listed twice, even with other capitals or a stray space at its end.
+- Both commands refuse a contract whose chance is neither 0 nor 100, if its `latest_start` (or its `start`, if it has none) is before the plan's `start`. The message names the first such contract, and says to update its dates or make its chance 0 or 100.
 - To keep sums exact and memory bounded, a plan is limited to amounts of a billion euros, spans of 36,500 days, 120 months and 10,000 pay steps, and a forecast to a million runs. A million runs of 120 months take about 3 GB.

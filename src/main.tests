@@ -10,6 +10,7 @@ const vat_credit_replay: Str = embed "../test/vat_credit.replay"
 const owing_text: Str = embed "../test/owing.jsonc"
 const owing_forecast: Str = embed "../test/owing.forecast"
 const owing_replay: Str = embed "../test/owing.replay"
+const old_dates_forecast: Str = embed "../test/old_dates.forecast"
 
 fn with_tool(scene: fn()) {
   scenarios.run(main, autostart: false, files: [("certain", certain_text)], scene)
@@ -129,5 +130,18 @@ test "both commands refuse an offer that should have started already" with scena
         }
       }
     }
+  })
+}
+
+test "signed work, a lost offer and one that can start today may have old dates" with scenarios {
+  with_tool(() => {
+    last_chance = `"start": "2027-01-04", "latest_start": "2027-02-01", "days_per_month": 0`
+    plan = one_month_with("contracts", [
+      contract("Signed", "100", `"start": "2027-01-04"`),
+      contract("Lost", "0", `"start": "2027-01-04"`),
+      contract("Still open", "70", last_chance),
+    ])
+    write_file("plan", plan.replace(`"gross": 2500`, `"gross": 3500`))
+    expect run_command("forecast plan --runs 20") == CommandResult { stdout: old_dates_forecast }
   })
 }

@@ -2,7 +2,7 @@
 import json
 import scan
 import unicode
-import ./plan { Plan }
+import ./plan { Contract, Plan }
 
 pub data InvalidPlan { message: Text }
 
@@ -33,6 +33,8 @@ pub fn parse(text: Str) -> Plan {
     check_client(plan, contract.client, "contract", contract.name)
   }
 
+  for contract in plan.contracts { check_not_expired(plan, contract) }
+
   plan
 }
 
@@ -60,5 +62,16 @@ fn check_unique(kind: Str, names: [Text]) {
 fn check_client(plan: Plan, client_name: Str, kind: Str, name: Str) {
   if not plan.clients.any(client => client.name == client_name) {
     fail InvalidPlan { message: "{kind} \"{name}\": \"{client_name}\" isn't among the clients" }
+  }
+}
+
+// Signed work may have begun already, and a lost offer earns nothing, so either may have old dates.
+fn check_not_expired(plan: Plan, contract: Contract) {
+  latest = contract.latest_start else contract.start
+  if 0 < contract.chance_percent < 100 and latest < plan.start {
+    fail InvalidPlan {
+      message: "contract \"{contract.name}\" had to start by {latest}, before the plan's start."
+        + " Update its dates, or make its chance_percent 0 or 100",
+    }
   }
 }

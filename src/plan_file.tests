@@ -35,15 +35,10 @@ test "a plan is refused for its first offer that has no day left to start on" (s
   chances: List<Percent> = [0, 0.01, 50, 99.99, 100]
   var forgotten = List<Text>()
   for edit contract in plan.contracts {
-    contract.chance_percent = chances[rng.below(chances.size)]
-    contract.start = days_after(plan.start, rng.between(-3, 1))
-    contract.latest_start = if rng.chance(0.5) {
-      days_after(contract.start, rng.below(4))
-    } else {
-      none
-    }
-
-    contract.until = none
+    chance_percent = chances[rng.below(chances.size)]
+    start = days_after(plan.start, rng.between(-3, 1))
+    latest_start = if rng.chance(0.5) { days_after(start, rng.below(4)) } else { none }
+    contract = Contract { ..contract, chance_percent, start, latest_start, until: none }
 
     is_decided = contract.chance_percent == 0 or contract.chance_percent == 100
     starts = contract.start.through(contract.latest_start else contract.start)

@@ -20,7 +20,8 @@ cat > plan.jsonc << END
   "clients": [$(repeat 200 '{"name": "&", "terms_days": 30, "past_delays": [0, &, 36500]}')],
   "invoices": [$(repeat 200 '{"number": "&", "client": "&", "total": &.01, "due": "2027-01-01"}')],
   "contracts": [$(repeat 100 '{"name": "&", "client": "&", "chance_percent": 80, "days": 36500, \
-    "price": {"per_day": '$most'}, "start": "0000-01-01", "days_per_month": 1}')],
+    "price": {"per_day": '$most'}, "start": "0000-01-01", "latest_start": "2027-01-01", \
+    "days_per_month": 1}')],
   "bills": [$(repeat 10 '{"name": "&", "total": '$most', "due": "0000-01-01", "repeats": "weekly"}')]
 }
 END
