@@ -11,6 +11,7 @@ const owing_text: Str = embed "../test/owing.jsonc"
 const owing_forecast: Str = embed "../test/owing.forecast"
 const owing_replay: Str = embed "../test/owing.replay"
 const old_dates_forecast: Str = embed "../test/old_dates.forecast"
+const untested_gap_forecast: Str = embed "../test/untested_gap.forecast"
 
 fn with_tool(scene: fn()) {
   scenarios.run(main, autostart: false, files: [("certain", certain_text)], scene)
@@ -56,6 +57,16 @@ test "each kind of tax that's due after the end counts, and a later bill doesn't
     write_file("plan", owing_text)
     expect run_command("forecast plan --runs 20") == CommandResult { stdout: owing_forecast }
     expect run_command("replay plan") == CommandResult { stdout: owing_replay }
+  })
+}
+
+test "advice at test_up_to has a hint, though the planned pay is higher" with scenarios {
+  with_tool(() => {
+    invoice = `{"number": "7", "client": "Kask", "total": 6200, "due": "2027-02-22"}`
+    plan = one_month_with("invoices", [invoice])
+      .replace(`2500, "day": 31, "test_up_to": 4000`, `3500, "day": 15, "test_up_to": 1000`)
+    write_file("plan", plan)
+    expect run_command("forecast plan --runs 20") == CommandResult { stdout: untested_gap_forecast }
   })
 }
 
