@@ -39,6 +39,17 @@ test "a planned pay above the range counts as a higher one that was tested" {
   expect report_on(plan).contains("is 750.00 gross (600.00 net).\n\n")
 }
 
+fn advised_pay(plan: Plan) -> Euros? { make_forecast(Simulation(plan, 1), 1).sustainable?.gross }
+
+test "if raising test_up_to would raise the advice, the report says to" (seed: Int) {
+  var plan = Plan { ..random_plan(seed), months: 2 }
+  best = advised_pay(plan) else return
+  plan.pay.test_up_to = each(0, 750, 1000)
+  if advised_pay(plan) is some(advised) and advised < best {
+    expect report_on(plan).contains("Raise test_up_to to try more.\n")
+  }
+}
+
 test "a forecast that has no pay day in it advises no pay" {
   var plan = Plan { ..certain_plan(), start: date("2027-02-11"), months: 1 }
   plan.pay.day = 10
