@@ -51,6 +51,7 @@ The report
 - Cash that's exactly at the floor isn't short, and opening cash below it is. A risk that's exactly at the limit is within it.
 - Risks are printed rounded up, to a hundredth of a percent.
 - The planned pay and `test_up_to` are always tested, even if they aren't on a step.
+- If the advised pay is `test_up_to` or more, the report says to raise that. It says that nothing higher was tested, or if the planned pay is higher, nothing between the two.
 - If no pay day falls in the forecast, the report says so, and neither advises nor lists any pay.
 - `replay` ends with the closing cash less the taxes still owed, marked `short` only if that result is below the floor.
 

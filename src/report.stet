@@ -59,8 +59,14 @@ fn Report.pay_advice(self) -> Text {
 
   best = @forecast.sustainable else return "No tested pay is within the limit, not even 0.00."
   advice = "The highest tested pay within the limit is {@gross_and_net(best.gross)}."
-  if @forecast.trials.any(trial => trial.gross > best.gross) { return advice }
-  "{advice}\nNothing higher was tested. Raise test_up_to to try more."
+  if best.gross < @plan.pay.test_up_to { return advice }
+  untested = if best.gross < @plan.pay.gross {
+    "between that and your planned pay"
+  } else {
+    "higher"
+  }
+
+  "{advice}\nNothing {untested} was tested. Raise test_up_to to try more."
 }
 
 fn Report.cash_ranges(self) -> Text {

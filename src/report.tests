@@ -33,10 +33,21 @@ test "a rich company is told that the tests stopped short" {
   expect text.contains("No date is risky in any run.")
 }
 
-test "a planned pay above the range counts as a higher one that was tested" {
+// The line after the advice, for a company that can pay 790 but not 800.
+fn hint(planned: Amount, test_up_to: Amount) -> Text {
   var plan = certain_plan()
-  plan.pay.test_up_to = 750
-  expect report_on(plan).contains("is 750.00 gross (600.00 net).\n\n")
+  plan.pay.gross = planned
+  plan.pay.test_up_to = test_up_to
+  report_on(plan).lines()[7]
+}
+
+test hint {
+  1000, 750 => "Nothing between that and your planned pay was tested. Raise test_up_to to try more."
+  790, 750  => "Nothing higher was tested. Raise test_up_to to try more."
+  750, 750  => "Nothing higher was tested. Raise test_up_to to try more."
+  500, 750  => "Nothing higher was tested. Raise test_up_to to try more."
+  1000, 800 => ""
+  790, 800  => ""
 }
 
 fn advised_pay(plan: Plan) -> Euros? { make_forecast(Simulation(plan, 1), 1).sustainable?.gross }
