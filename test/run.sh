@@ -15,3 +15,15 @@ sed -n 's/^The lowest balance of all is \(.*\), on \(.*\) in run \(.*\)\.$/\1 \2
 read -r balance date run < worst
 "$PROGRAM" replay plan.jsonc --run "$run" > replay
 grep -q "^$date .* $balance  short\$" replay
+
+# Output that can't be written exits with 3.
+if [ -c /dev/full ]; then
+  for words in --help -h help 'forecast --help' 'help replay' example 'forecast plan.jsonc' \
+    'replay plan.jsonc'
+  do
+    code=0
+    "$PROGRAM" $words > /dev/full 2> error || code=$?
+    [ "$code" = 3 ] || { echo "$words to a full disk exited with $code"; exit 1; }
+    grep -q '^runway: the output is incomplete' error
+  done
+fi
