@@ -51,8 +51,21 @@ fn output_of(command: Command) -> Text {
   }
 }
 
+// Returns the exit code.
+fn print_output(output: Str) -> u8 {
+  io.with_stdout(print => print(output)) catch e {
+    return io.report(3, "runway: the output is incomplete: {e}")
+  }
+
+  0
+}
+
 fn main() -> u8 {
-  runway = cli.read<Runway>("runway") catch e { return cli.report(e) }
+  runway = cli.read<Runway>("runway", prints_help: false) catch e {
+    if e.reason is not :help { return cli.report(e) }
+    return print_output(e.help.map(line => "{line}\n").join(""))
+  }
+
   output = output_of(runway.command) catch e {
     return match e {
       InvalidPlan(invalid) => io.report(1, "runway: {system.unquoted_line(invalid.message)}")
@@ -60,9 +73,5 @@ fn main() -> u8 {
     }
   }
 
-  io.with_stdout(print => print(output)) catch e {
-    return io.report(3, "runway: the output is incomplete: {e}")
-  }
-
-  0
+  print_output(output)
 }
