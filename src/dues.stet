@@ -5,7 +5,7 @@ import ./calendar { Calendar, falls_on, month_number }
 import ./counting { one_if }
 import ./ledger { Entry, Movement, StillOwed }
 import ./money { Euros }
-import ./plan { Bill, Plan }
+import ./plan { Bill, Plan, TaxOwed }
 
 // A single debt is paid on its date, or at the start if it's overdue.
 pub spec fn is_settled_on(date: Date, due: Date, start: Date) -> Bool {
@@ -67,13 +67,19 @@ pub spec fn pays_as_planned(entries: [Entry], plan: Plan, calendar: Calendar) ->
   }
 }
 
-// The listed taxes that are due after the end are still owed, and so are the taxes on the last
-// month's pay, unless that left before the start.
+pub spec fn total_due_after(taxes: [TaxOwed], end: Date) -> Euros {
+  taxes.sum(tax => if tax.due > end { tax.amount } else { 0 })
+}
+
+// Whether the last month's pay is taken within the forecast, and not before its start.
+pub spec fn has_last_pay(plan: Plan, calendar: Calendar) -> Bool {
+  month_number(calendar.last_date()) >= first_paid_month(plan.pay.day, calendar.first_date())
+}
+
+// The listed taxes that are due after the end are still owed, and so are those on the last pay.
 pub spec fn owes_as_planned(owed: StillOwed, plan: Plan, calendar: Calendar) -> Bool {
-  end = calendar.last_date()
-  owed.earlier_taxes == plan.taxes_owed.sum(tax => if tax.due > end { tax.amount } else { 0 })
-    and owed.has_payroll_taxes
-      == (month_number(end) >= first_paid_month(plan.pay.day, calendar.first_date()))
+  owed.earlier_taxes == total_due_after(plan.taxes_owed, calendar.last_date())
+    and owed.has_payroll_taxes == has_last_pay(plan, calendar)
 }
 
 // `net_vat` has each month's VAT on sales less its VAT on bills. This is what's owed for the last

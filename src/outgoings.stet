@@ -4,16 +4,18 @@ import ./calendar { Calendar, Day, DayOfMonth, Month, month_number }
 import ./counting { one_if }
 import ./dues {
   first_paid_month, is_bill_due, is_planned, is_settled_on, pays_as_planned, periods_until,
-  is_vat_due, owes_as_planned, pays_vat, vat_owed,
+  is_vat_due, owes_as_planned, pays_vat, vat_owed, has_last_pay, total_due_after,
 }
 import ./ledger { Entry, StillOwed, is_outgoing }
 import ./money { Euros }
 import ./plan { Bill, Plan }
+import ./tax_totals { earlier_taxes_paid, fixed_taxes_add_up, untaxed_pays, vat_paid }
 
 // The entries that are the same in every run.
 pub fn fixed_entries(plan: Plan, calendar: Calendar) -> List<Entry> {
   claim every entry in result { is_outgoing(entry) and entry.movement is not :vat(_) }
   claim pays_as_planned(result, plan, calendar)
+  claim fixed_taxes_add_up(result, fixed_still_owed(plan, calendar), plan)
 
   earlier_tax_entries(plan, calendar) + bill_entries(plan, calendar) + pay_entries(plan, calendar)
 }
@@ -36,8 +38,16 @@ fn earlier_tax_entries(plan: Plan, calendar: Calendar) -> List<Entry> {
       == one_if(entry.movement is :earlier_tax(_, _) and is_planned(entry, plan, calendar))
   }
 
+  claim earlier_taxes_paid(result) + total_due_after(plan.taxes_owed, calendar.last_date())
+    == plan.taxes_owed.sum(tax => tax.amount)
+  claim untaxed_pays(result) == 0
+
   var entries = List<Entry>()
   for position, tax in plan.taxes_owed {
+    invariant earlier_taxes_paid(entries)
+        + total_due_after(plan.taxes_owed[..position], calendar.last_date())
+      == plan.taxes_owed[..position].sum(each => each.amount)
+
     day = day_to_settle(tax.due, calendar) else continue
     entries.push(Entry { day, movement: :earlier_tax(position, tax.amount) })
   }
@@ -50,6 +60,8 @@ fn bill_entries(plan: Plan, calendar: Calendar) -> List<Entry> {
     result.count_of(entry)
       == one_if(entry.movement is :bill(_, _) and is_planned(entry, plan, calendar))
   }
+
+  claim earlier_taxes_paid(result) == 0 and untaxed_pays(result) == 0
 
   var entries = List<Entry>()
   for position, bill in plan.bills {
@@ -84,8 +96,13 @@ fn pay_entries(plan: Plan, calendar: Calendar) -> List<Entry> {
       == one_if(entry.movement is :net_pay | :payroll_taxes and is_planned(entry, plan, calendar))
   }
 
+  claim untaxed_pays(result) == one_if(has_last_pay(plan, calendar))
+  claim earlier_taxes_paid(result) == 0
+
   var entries = List<Entry>()
   for at, month in calendar.months() {
+    invariant untaxed_pays(entries)
+      == one_if(at == calendar.month_count() and has_last_pay(plan, calendar))
     invariant every entry: Entry {
       is_done = payslip_month(entry, calendar) is some(number)
         and number < month_number(calendar.first_date()) + at
@@ -115,6 +132,10 @@ fn payslip_entries(plan: Plan, calendar: Calendar, month: Month) -> List<Entry> 
       payslip_month(entry, calendar) == month.number() and is_planned(entry, plan, calendar)
     )
   }
+
+  claim untaxed_pays(result)
+    == one_if(month.number() == month_number(calendar.last_date()) and has_last_pay(plan, calendar))
+  claim earlier_taxes_paid(result) == 0
 
   pay_date = month.name.first_day().with_day(plan.pay.day)
   pay_day = calendar.day_of(pay_date)
@@ -207,9 +228,11 @@ pub fn vat_payments(items: [VatItem], calendar: Calendar, due_day: DayOfMonth) -
   spec net_vat = monthly_totals(items, calendar)
   claim pays_vat(result.entries, net_vat, calendar, due_day)
   claim result.still_owed == max(vat_owed(net_vat), 0)
+  claim vat_paid(result.entries) + vat_owed(net_vat) == net_vat.sum()
 
   var entries = List<Entry>(), owed: Euros = 0
   for at, month in calendar.months() {
+    invariant vat_paid(entries) + owed == net_vat[..at].sum()
     invariant at == net_vat.size or owed == min(vat_owed(net_vat[..at]), 0)
     invariant every entry: Entry {
       is_done = calendar.month_of(entry.day) is some(paid_in) and paid_in <= at

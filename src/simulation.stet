@@ -10,6 +10,7 @@ import ./ledger { Entry, Ledger, StillOwed, is_outgoing }
 import ./money { Euros }
 import ./outgoings { VatItem, month_total, monthly_totals }
 import ./plan { Plan }
+import ./tax_totals { earlier_taxes_paid, fixed_taxes_add_up, untaxed_pays, vat_paid }
 import ./work { Diary, Job }
 
 // A plan and a seed, with the parts that all runs share worked out once.
@@ -27,6 +28,7 @@ pub type Simulation {
   claim every entry in @fixed_entries { is_outgoing(entry) and entry.movement is not :vat(_) }
   claim pays_as_planned(@fixed_entries, @plan, @calendar)
   claim owes_as_planned(@fixed_still_owed, @plan, @calendar)
+  claim fixed_taxes_add_up(@fixed_entries, @fixed_still_owed, @plan)
 
 pub fn Simulation.new(take plan: Plan, seed: Int) -> Simulation {
   claim result.plan == old plan and result.seed == seed
@@ -65,6 +67,15 @@ spec fn Simulation.net_vat(self, invoices: [Invoice]) -> [Euros] {
     .map(month => @vat_charged(invoices, month) - @vat_deducted(@fixed_entries, month))
 }
 
+// What has gone out and what's still owed come to all the tax there is, apart from a VAT credit
+// that's left over.
+spec fn Simulation.taxes_add_up(self, ledger: Ledger, invoices: [Invoice]) -> Bool {
+  net_vat = @net_vat(invoices)
+  unused_credit = max(-vat_owed(net_vat), 0)
+  fixed_taxes_add_up(ledger.entries, ledger.still_owed, @plan)
+    and vat_paid(ledger.entries) + ledger.still_owed.vat == net_vat.sum() + unused_credit
+}
+
 // Runs are numbered from 1. Each has its own random stream, so any can be played again by itself.
 pub fn Simulation.play(self, number: Int) -> Run uses nothing {
   // No money comes from nowhere.
@@ -77,6 +88,9 @@ pub fn Simulation.play(self, number: Int) -> Run uses nothing {
   // The taxes that are due after the end are still owed. A VAT credit that's left lowers nothing.
   claim owes_as_planned(result.ledger.still_owed, @plan, @calendar)
   claim result.ledger.still_owed.vat == max(vat_owed(@net_vat(result.invoices)), 0)
+
+  // Every tax either goes out or is still owed: never both, and never neither.
+  claim @taxes_add_up(result.ledger, result.invoices)
 
   // Each contract is won at most once, and on its own terms.
   claim work.are_won_from(result.jobs, @plan.contracts, @calendar)
@@ -126,11 +140,18 @@ fn Simulation.ledger_for(self, invoices: [Invoice]) -> Ledger {
   claim pays_vat(result.entries, @net_vat(invoices), @calendar, @plan.vat.due_day)
   claim owes_as_planned(result.still_owed, @plan, @calendar)
   claim result.still_owed.vat == max(vat_owed(@net_vat(invoices)), 0)
+  claim @taxes_add_up(result, invoices)
 
   vat = outgoings.vat_payments(@vat_items(invoices), @calendar, @plan.vat.due_day)
   var entries = receipts(invoices, @calendar.day_count())
+  prove earlier_taxes_paid(entries) == 0 and untaxed_pays(entries) == 0 and vat_paid(entries) == 0
+  prove vat_paid(@fixed_entries) == 0
+  prove earlier_taxes_paid(vat.entries) == 0 and untaxed_pays(vat.entries) == 0
   entries.extend(@fixed_entries)
   entries.extend(vat.entries)
+  prove pays_each_once(entries, invoices, @calendar.day_count())
+  prove fixed_taxes_add_up(entries, @fixed_still_owed, @plan)
+  prove vat_paid(entries) == vat_paid(vat.entries)
   Ledger(@plan.cash, entries, StillOwed { ..@fixed_still_owed, vat: vat.still_owed })
 }
 
