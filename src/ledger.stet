@@ -125,6 +125,7 @@ pub fn Ledger.falls_short(self, pay: Payslip, floor: Euros) -> Bool {
   var balance = @opening
   for at, entry in @entries {
     invariant balance == @balance_after(at, pay)
+    invariant every count in 0..at { @balance_after(count, pay) >= floor }
 
     if balance < floor { return true }
     balance += entry.change(pay)
