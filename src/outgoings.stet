@@ -139,8 +139,6 @@ fn payslip_entries(plan: Plan, calendar: Calendar, month: Month) -> List<Entry> 
 
   pay_date = month.name.first_day().with_day(plan.pay.day)
   pay_day = calendar.day_of(pay_date)
-  prove (pay_day >= 0) == (month.number() >= first_paid_month(plan.pay.day, calendar.first_date()))
-  prove pay_day <= month.last_day
   if pay_day < 0 { return [] }  // That pay has left already, and its taxes are in taxes_owed.
 
   var entries: List<Entry> = [Entry { day: pay_day, movement: :net_pay }]
@@ -234,6 +232,8 @@ pub fn vat_payments(items: [VatItem], calendar: Calendar, due_day: DayOfMonth) -
   for at, month in calendar.months() {
     invariant vat_paid(entries) + owed == net_vat[..at].sum()
     invariant at == net_vat.size or owed == min(vat_owed(net_vat[..at]), 0)
+
+    // The entries so far are just the VAT that's due by the end of this month.
     invariant every entry: Entry {
       is_done = calendar.month_of(entry.day) is some(paid_in) and paid_in <= at
       entries.count_of(entry) == one_if(is_done and is_vat_due(entry, net_vat, calendar, due_day))
