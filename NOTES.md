@@ -1,15 +1,7 @@
 # Notes
 
 ## Open questions
-SPEC.md is a brief. Where it's silent, the program mostly takes the cautious side.
-
-- **Is pay a salary or a dividend?** It's taken as a gross salary or board member's fee. A planned dividend and its tax can be entered as one-off bills.
-- **When is an invoice paid that's already later than its client has ever been?** The history can't say, so it's never paid in any run, and the report names it. That's a cliff: if the example's invoice 2026-038 is 76 days late and not 75, the risk goes from 16% to 76%. The alternative is to ask for a guess.
-- **Which comes first on one day, money in or money out?** Money out. A bill that's only covered by that same day's receipt is a shortfall.
-- **Is VAT owed on invoicing or on payment?** On invoicing, even if the client never pays. Cash-basis VAT and bad-debt relief aren't modeled.
-- **How many days are left to sell in a partial first month?** Its share of each monthly limit, rounded down. So a retainer of one day a month gets none if the forecast starts on the 2nd, and nor does a one-day job on the 31st if it starts that day. The alternative is to ask how many days have been sold already.
-- **Should the report name won work that doesn't fit?** It doesn't, and only `replay` shows it. Days are lost when they aren't done by `until`, even all of them if `latest_start` is after it, and an unfinished fixed price earns nothing.
-- **In which month is a bill's VAT deducted?** In the one when it's paid, since a bill has no invoice date. This isn't cautious for an overdue bill whose VAT was deducted before the start, so enter that one without `vat`.
+None.
 
 ## Rules that must always hold
 1. Cash reconciles to the cent: every balance is the opening cash, plus what came in, less what went out.
@@ -27,20 +19,25 @@ SPEC.md is a brief. Where it's silent, the program mostly takes the cautious sid
 ## Other rules
 Payments
 - Each invoice repeats one of its client's past outcomes, all equally likely: a delay, or a write-off. An early payment counts as on time.
-- An overdue invoice draws only from the delays that it hasn't outlasted, and the write-offs.
+- An overdue invoice draws only from the delays that it hasn't outlasted, and the write-offs. One that's already later than its client has ever been is never paid, and the report names it.
+- On one day, money goes out before any comes in. So a bill that's only covered by that day's receipt is a shortfall.
 - Invoices and contracts are drawn independently, so a slump that hits them all at once is underrated.
 - No payment, bill or tax date moves for a weekend or a holiday. The 31st of a shorter month is its last day.
 
 Work
-- In each month, the contracts take turns to book their earliest free days. So days are kept for one that starts late in the month, if it's won and listed earlier.
+- In each month, the contracts book their earliest free days in the order listed. So days are kept for one that starts late in the month, if it's won and listed earlier.
 - A contract whose `start` has passed can begin from the forecast's first day, at its full chance, unless it's refused as out of date (see Plans).
-- A partial first month gets its share of each monthly limit on days, rounded down.
+- A partial first month gets its share of each monthly limit on days, rounded down. So a retainer of one day a month gets none if the forecast starts on the 2nd.
+- Days that aren't done by `until` are lost, and an unfinished fixed price earns nothing. The report doesn't name won work that doesn't fit, and only `replay` shows it.
 - Days at a day rate that were worked before the start aren't billed. The owner enters them as an open invoice.
 
 Bills, pay and taxes
+- Pay is a gross salary or board member's fee. A dividend and its tax can be entered as one-off bills.
 - An overdue tax or one-off bill is paid on the first day. A recurring bill or a pay day before the start counts as paid.
 - Pay is the same every month, and it and every bill go out even when cash is short. An overdraft costs nothing.
 - Each tax is rounded to the nearest cent, with half a cent going up. A pay of 0 owes no minimum social tax.
+- VAT is owed on invoicing, even if the client never pays. There's no cash-basis VAT or bad-debt relief.
+- A bill's VAT is deducted in the month when it's paid. So an overdue bill is entered without `vat` if that was deducted already.
 - A VAT credit is set against later months, but not against `taxes_owed`, and is never refunded.
 - A run's taxes still owed are those due after the forecast's last day: payroll taxes on pay taken within it, at the pay being tested, the last month's VAT after any credit, and anything in `taxes_owed`. A credit that's left over lowers nothing.
 
@@ -57,5 +54,6 @@ The report
 
 Plans
 - Unknown fields, fractions of a cent and unlisted clients are refused. So is an invoice number, client or contract that's listed twice, even with other capitals or a stray space at its end.
+- A point in an amount is always a decimal point, so `1.200` means 1.20.
 - Both commands refuse a contract whose chance is neither 0 nor 100, if its `latest_start` (or its `start`, if it has none) is before the plan's `start`. The message names the first such contract, and says to update its dates or make its chance 0 or 100.
 - To keep sums exact and memory bounded, a plan is limited to amounts of a billion euros, spans of 36,500 days, 120 months and 10,000 pay steps, and a forecast to a million runs. A million runs of 120 months take about 3 GB.

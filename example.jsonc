@@ -3,7 +3,7 @@
   "start": "2027-01-11",     // The first day of the forecast.
   "months": 12,              // Calendar months. The rest of the starting month is the first.
   "cash": 14500.00,          // In the bank on the morning of the first day.
-  "floor": 2000.00,          // Any dip below this is a shortfall.
+  "floor": 2000.00,          // A shortfall is any dip below this, or ending below it after taxes.
   "risk_limit_percent": 5,   // The share of runs that may have a shortfall.
 
   // Your monthly gross pay, and the others to try: 0, 100, 200 and so on up to 5,000.
@@ -96,7 +96,8 @@
   ],
 
   // The total leaves your account, and vat is the part of it that you can deduct. A bill repeats
-  // once, weekly, monthly, quarterly or yearly.
+  // once, weekly, monthly, quarterly or yearly. Enter an overdue bill without vat if that was
+  // deducted already.
   "bills": [
     { "name": "Desk", "total": 310.00, "vat": 60.00, "due": "2027-01-05", "repeats": "monthly" },
     { "name": "Accountant", "total": 124.00, "vat": 24.00, "due": "2027-01-15", "repeats": "monthly" },

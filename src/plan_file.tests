@@ -75,5 +75,5 @@ test "a mistake is refused with its line and its reason" {
     == `line 66: "contracts[0]": until is only for work that's priced per day`
   expect complaint(`"most_days": 20`, `"most_days": 2`)
     == `line 86: "contracts[3]": most_days is less than days`
-  expect complaint("Desk", `\u001b`) == `line 101: "bills[0].name": can't have control characters`
+  expect complaint("Desk", `\u001b`) == `line 102: "bills[0].name": can't have control characters`
 }
