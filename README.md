@@ -16,10 +16,13 @@ The report begins:
 
     Your planned monthly pay is 3,600.00 gross (2,860.91 net).
     Cash dips below the floor of 2,000.00 in 16.16% of runs.
+    Counting the taxes still owed at the end, 21.62% of runs are short.
     The risk passes your limit of 5.00% on 2027-06-10.
     The highest tested pay within the limit is 3,300.00 gross (2,635.34 net).
 
-It goes on with each month's cash range, the risky dates and what's due on them, and the risk of nearby pays. It also names the worst run, which `replay` sets out entry by entry.
+A run is *short* if its cash dips below the floor, or if its closing cash can't cover the *taxes still owed* and keep the floor. Those are the taxes due after the last day: the last month's payroll taxes and VAT, and any that you listed.
+
+The report goes on with each month's cash range, the risky dates and what's due on them, and the risk of nearby pays. It also names the worst run, which `replay` sets out entry by entry.
 
     tmp/runway replay tmp/plan.jsonc --run 1213
     tmp/runway forecast tmp/plan.jsonc --pay 3000 --runs 50000 --seed 2
@@ -30,11 +33,15 @@ The example's tax figures aren't advice. [NOTES.md](NOTES.md) lists what the sim
 
 ## What's proved
 
-These hold for every plan and seed, whenever the runs finish. The proofs begin once the plan has been read, and stop at the figures, before they're printed.
+These hold for every plan and seed, whenever the runs finish. Apart from the first, the proofs begin once the plan has been read. They stop at the figures, before they're printed.
+
+In reading a plan:
+- **No plan is accepted with an offer whose time has passed:** a contract that's neither at 0% nor at 100%, and had to start before the plan does. That other contracts are accepted, and that the first such offer is named, is only tested.
 
 In each run:
 - **Cash reconciles to the cent.** Each balance is the opening cash plus the run's entries so far, and money comes in only for an invoice.
 - **No bill, tax or month's pay is lost or doubled.** Each goes out once on each day of the forecast that it's due, and on no other, except that an overdue tax or one-off bill goes out on the first day. Bills and earlier taxes have your amounts, and VAT is that on the month's new invoices, less that on its bills and any credit. Working out the net pay and the payroll taxes from your rates is only tested.
+- **Every tax either goes out or is still owed at the end,** never both and never neither. That covers the taxes that you listed, the payroll taxes on each pay that's taken, and the run's VAT. A VAT credit that's left over lowers nothing.
 - **Each invoice is paid at most once,** in full. That its day follows the client's history is only tested, as is refusing an invoice number that you listed twice.
 - **Each contract is won at most once,** with its own price, monthly limit and end date, and a start and a size within its ranges. A start that has passed becomes the first day. One at 100% is always won, and one at 0% never is. The odds in between are only tested.
 - **Work is billed only after it's done, and just once.** An invoice for new work counts only days that were worked by its date, and its total is the price of that work plus the client's VAT. A fixed price waits for all its days, and no other work is left unbilled. That it's billed promptly, at the month's end or when a fixed price is finished, is only tested.
@@ -42,13 +49,14 @@ In each run:
 - **Contracts get their days in the order that you list them.** One goes without a day that it could use only if it's finished, it's at its own monthly limit, or it and those before it have used up that day or your monthly limit. That it gets the earliest days is only tested.
 
 In a forecast:
-- **Any dip below the floor makes a run short,** even if cash recovers that same day, and cash that's exactly at the floor doesn't. The counts behind the headline risk, each day's risk and each pay's risk are exactly the runs that are short.
-- **The advised pay is the highest tested one within your limit.** The pays that your plan asks for are all tested, on every run, and no others are. That no pay is advised when the forecast has no pay day is only tested.
+- **Any dip below the floor makes a run short,** even if cash recovers that same day, and cash that's exactly at the floor doesn't. The counts behind "Cash dips below the floor" and each day's risk are exactly the runs that dip.
+- **So does closing below the floor once the taxes still owed are taken off.** The counts behind "Counting the taxes still owed" and each pay's risk are exactly the runs that are short in either way, each once.
+- **The advised pay is the highest tested one within your limit,** counting both ways to be short. The pays that your plan asks for are all tested, on every run, and no others are. That no pay is advised when the forecast has no pay day is only tested.
 
 ## What's only tested
 
-Besides what's named above, these are only tested: the cash ranges and medians, the worst run, picking the risky dates and the date when the risk passes your limit, reading plans and options, all the printed text, and that a seed repeats.
+Besides what's named above, these are only tested: the cash ranges and medians, the worst run, picking the risky dates and the date when the risk passes your limit, reading plans and options, all the printed text (with the hint to raise `test_up_to`, and `replay`'s last line), the exit codes, and that a seed repeats.
 
-Runs of random plans are compared with a separate day-by-day model of the contracts won, the diary, invoices, taxes and cash, and forecasts with their runs played one at a time. The rest has examples that were worked out by hand, including one whole report whose runs are all alike and one whose runs differ.
+Runs of random plans are compared with a separate day-by-day model of the contracts won, the diary, invoices, taxes, cash and advised pay, and forecasts with their runs played one at a time. The rest has examples that were worked out by hand, including one whole report whose runs are all alike and one whose runs differ.
 
 Overflow and indexes are checked at run time.
