@@ -5,7 +5,7 @@ None.
 
 ## Rules that must always hold
 1. Cash reconciles to the cent: every balance is the opening cash, plus what came in, less what went out.
-2. Each invoice is paid at most once.
+2. Each invoice is paid at most once, and paying in parts counts as once. No invoice brings in more than its total. Each part is paid at most once, and never before the previous one.
 3. Work is billed only after it's done, and only once.
 4. No day is sold to two clients, and no day is sold that I don't work.
 5. Any dip below the floor counts as a shortfall, even if cash later recovers.
@@ -15,14 +15,23 @@ None.
 9. A contract is won at most once, and keeps its terms.
 10. No contract loses a day to one that's listed after it.
 11. Every tax that I listed, or that a run gives rise to, either goes out in the forecast or is still owed at its end: never both, and never neither.
+12. With the same seed, adding or changing a promise changes no run's contracts or other invoices.
+13. No invoice's "Short if paid now" is above the forecast's share of short runs, and no "Short if never paid" is below it.
 
 ## Other rules
 Payments
-- Each invoice repeats one of its client's past outcomes, all equally likely: a delay, or a write-off. An early payment counts as on time.
-- An overdue invoice draws only from the delays that it hasn't outlasted, and the write-offs. One that's already later than its client has ever been is never paid, and the report names it.
+- Each invoice without a promise repeats one of its client's past outcomes, all equally likely: a delay, or a write-off. An early payment counts as on time.
+- If it's overdue, it draws only from the delays that it hasn't outlasted, and the write-offs. One that's already later than its client has ever been is never paid, and the report names it.
 - On one day, money goes out before any comes in. So a bill that's only covered by that day's receipt is a shortfall.
 - Invoices and contracts are drawn independently, so a slump that hits them all at once is underrated.
 - No payment, bill or tax date moves for a weekend or a holiday. The 31st of a shorter month is its last day.
+
+Promises
+- A promise replaces the client's history for that invoice alone, which is never written off as too late. It changes no VAT.
+- Each part is paid in full with `chance_percent` (100 if left out), or else missed. After a miss, no later part is paid. So at 80%, the second part comes in 64% of runs.
+- A paid part draws its day evenly from its date to `most_days_late` (0 if left out) days after, leaving out days before the plan's start. If the previous part comes later than that, both come on the previous part's day.
+- Whatever the parts don't cover is never paid. "Not counted" names it, in the invoices' order, but doesn't name a part that has no chance or comes after the end.
+- In `replay`, each part has its own row and receipt, with the part's date and amount. Any rest follows as `not promised`, with the invoice's due date.
 
 Work
 - In each month, the contracts book their earliest free days in the order listed. So days are kept for one that starts late in the month, if it's won and listed earlier.
@@ -52,8 +61,15 @@ The report
 - If no pay day falls in the forecast, the report says so, and neither advises nor lists any pay.
 - `replay` ends with the closing cash less the taxes still owed, marked `short` only if that result is below the floor.
 
+Whom to chase
+- `chase` plays the forecast's runs, and counts both ways to be short.
+- "Paid by" is the first day by which the whole total is in, in at least 50% (median) or 95% (bad) of runs, or `unpaid` if the forecast has no such day. So an invoice that's only partly promised is always `unpaid`, and one for 0.00 is paid by the first day.
+- "Short if" changes that invoice alone, in every run: its whole total comes on the first day, after that day's outgoings, or none of it ever comes.
+- Fewest runs short if paid now comes first, then most runs short if never paid, then the plan's order. That goes by the counts of runs, and not by the rounded shares.
+
 Plans
 - Unknown fields, fractions of a cent and unlisted clients are refused. So is an invoice number, client or contract that's listed twice, even with other capitals or a stray space at its end.
 - A point in an amount is always a decimal point, so `1.200` means 1.20.
-- Both commands refuse a contract whose chance is neither 0 nor 100, if its `latest_start` (or its `start`, if it has none) is before the plan's `start`. The message names the first such contract, and says to update its dates or make its chance 0 or 100.
+- `forecast`, `chase` and `replay` refuse a contract whose chance is neither 0 nor 100, if its `latest_start` (or its `start`, if it has none) is before the plan's `start`. The message names the first such contract, and says to update its dates or make its chance 0 or 100.
+- They also refuse a promise that has no parts, a part of 0, a date that isn't after the previous one, parts that exceed the total, or a part whose last possible day is before the plan's `start`, even at a chance of 0. The message names the invoice.
 - To keep sums exact and memory bounded, a plan is limited to amounts of a billion euros, spans of 36,500 days, 120 months and 10,000 pay steps, and a forecast to a million runs. A million runs of 120 months take about 3 GB.
