@@ -62,7 +62,17 @@ pub data Client {
   where not past_delays.is_empty() or never_paid > 0,
     "past_delays is empty, so give a guess for a new client"
 
-pub data OpenInvoice { number: Name, client: Name, total: Amount, due: Date }
+pub data OpenInvoice {
+  number: Name,
+  client: Name,
+  total: Amount,
+  due: Date,
+  promise: Promise? = none,
+}
+
+// plan_file checks the parts, even that there are any, so that its message can name the invoice.
+pub data Promise { chance_percent: Percent = 100, most_days_late: Wait = 0, parts: List<Part> = [] }
+pub data Part { date: Date, amount: Amount }
 
 pub type Price = per_day(Amount) | fixed(Amount)
 

@@ -1,8 +1,10 @@
 // Reads a plan from JSON, which may have comments, and says what's wrong with a bad one.
 import json
 import scan
+import time { Date, epoch_day }
 import unicode
-import ./plan { Contract, Plan }
+import ./money { Amount, show }
+import ./plan { Contract, Plan, Promise }
 
 pub data InvalidPlan { message: Text }
 
@@ -13,6 +15,12 @@ pub fn parse(text: Str) -> Plan {
       if 0 < contract.chance_percent < 100 {
         (contract.latest_start else contract.start) >= result.start
       }
+    }
+  }
+
+  claim if succeeds {
+    every invoice in result.invoices {
+      if invoice.promise is some(promise) { can_be_kept(promise, invoice.total, result.start) }
     }
   }
 
@@ -34,6 +42,12 @@ pub fn parse(text: Str) -> Plan {
   }
 
   for contract in plan.contracts { check_not_expired(plan, contract) }
+  for invoice in plan.invoices {
+    promise = invoice.promise else continue
+    if promise_mistake(promise, invoice.total, plan.start) is some(mistake) {
+      fail InvalidPlan { message: "invoice \"{invoice.number}\": {mistake}" }
+    }
+  }
 
   plan
 }
@@ -74,4 +88,36 @@ fn check_not_expired(plan: Plan, contract: Contract) {
         + " Update its dates, or make its chance_percent 0 or 100",
     }
   }
+}
+
+spec fn can_be_kept(promise: Promise, total: Amount, start: Date) -> Bool {
+  parts = promise.parts
+  parts.size > 0
+    and parts.sum(part => part.amount) <= total
+    and (every at in 1..parts.size { parts[at - 1].date < parts[at].date })
+    and every part in parts {
+      part.amount > 0 and epoch_day(part.date) + promise.most_days_late >= epoch_day(start)
+    }
+}
+
+fn promise_mistake(promise: Promise, total: Amount, start: Date) -> Text? {
+  claim (result is none) == can_be_kept(promise, total, start)
+
+  if promise.parts.is_empty() { return "its promise has no parts" }
+  for at, part in promise.parts {
+    name = "part {at + 1} of its promise"
+    if part.amount == 0 { return "{name} is for 0.00" }
+    if at > 0 and part.date <= promise.parts[at - 1].date {
+      return "{name} isn't dated after part {at}"
+    }
+
+    if time.days_between(part.date, start) > promise.most_days_late {
+      return "{name} had to come before the plan's start."
+        + " Update its date, or if it came, take it off the promise and the total"
+    }
+  }
+
+  promised = promise.parts.sum(part => part.amount)
+  if promised <= total { return none }
+  "its promise's parts come to {show(promised)}, which is more than its total of {show(total)}"
 }

@@ -53,6 +53,44 @@ test "a plan is refused for its first offer that has no day left to start on" (s
   expect forgotten.is_empty()
 }
 
+// The example, with a promise on its invoice 2026-031 for 930.00. The plan starts on 2027-01-11.
+fn promise_complaint(fields: Str) -> Text {
+  complaint(`"2026-10-15"`, "\"2026-10-15\", \"promise\": \{{fields}}")
+}
+
+fn parts_complaint(most_days_late: Int, parts: [(Str, Str)]) -> Text {
+  items = parts.map(((date, amount)) => "\{\"date\": \"{date}\", \"amount\": {amount}}")
+  promise_complaint("\"most_days_late\": {most_days_late}, \"parts\": [{items.join(", ")}]")
+}
+
+test "a promise needs parts, and none may be for 0" {
+  expect promise_complaint(each("", `"parts": []`))
+    == `invoice "2026-031": its promise has no parts`
+  expect parts_complaint(0, [("2027-02-01", "0.01"), ("2027-02-02", "0")])
+    == `invoice "2026-031": part 2 of its promise is for 0.00`
+}
+
+test "each part is dated after the one before it" {
+  expect parts_complaint(0, [("2027-02-02", "1"), ("2027-02-03", "1")]) == "accepted"
+  expect parts_complaint(0, [("2027-02-02", "1"), (each("2027-02-01", "2027-02-02"), "1")])
+    == `invoice "2026-031": part 2 of its promise isn't dated after part 1`
+}
+
+test "the parts may come to the total, and not a cent more" {
+  expect parts_complaint(0, [("2027-02-01", "430"), ("2027-03-01", "500")]) == "accepted"
+  expect parts_complaint(0, [("2027-02-01", "430"), ("2027-03-01", "500.01")])
+    == `invoice "2026-031": its promise's parts come to 930.01,`
+      + " which is more than its total of 930.00"
+}
+
+test "a part may be overdue, as long as it can still come on the first day" {
+  expect parts_complaint(0, [("2027-01-11", "1")]) == "accepted"
+  expect parts_complaint(7, [("2027-01-04", "1"), ("9999-12-31", "1")]) == "accepted"
+  expect parts_complaint(6, [("2027-01-04", "1")])
+    == `invoice "2026-031": part 1 of its promise had to come before the plan's start.`
+      + " Update its date, or if it came, take it off the promise and the total"
+}
+
 test "a mistake is refused with its line and its reason" {
   expect complaint(`never_paid"`, `never_payed"`)
     == `"clients[3]": line 51: never_payed isn't allowed here. Did you mean never_paid?`
