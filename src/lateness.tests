@@ -1,4 +1,5 @@
 import ./plan { Delay }
+import ./samples { is_near }
 
 fn client_with(take past_delays: List<Delay>, never_paid: u32 = 0) -> Client {
   Client { name: "Tamm", terms_days: 14, past_delays, never_paid, vat_percent: none }
@@ -9,9 +10,6 @@ fn draws(client: Client, due: Day) -> List<Day?> {
   for _ in 0..4000 { days.push(draw_payment_day(client, due, edit rng)) }
   days
 }
-
-// The margin is about four standard deviations for 4,000 draws.
-fn is_near(count: Int, expected: Int) -> Bool { (count - expected).abs() < 125 }
 
 test "each past outcome is equally likely, and an early payment counts as on time" {
   days = draws(client_with([-3, 20, 20], never_paid: 1), 10)

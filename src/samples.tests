@@ -18,3 +18,6 @@ pub fn example_plan() -> Plan { plan_file.parse(example_text) }
 pub const certain_text: Str = embed "../test/certain.jsonc"
 
 pub fn certain_plan() -> Plan { plan_file.parse(certain_text) }
+
+// The margin is about four standard deviations for 4,000 draws.
+pub fn is_near(count: Int, expected: Int) -> Bool { (count - expected).abs() < 125 }
