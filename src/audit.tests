@@ -5,7 +5,7 @@ import ./forecast { make_forecast }
 import ./invoices { Invoice }
 import ./money { Euros, Percent }
 import ./payroll
-import ./plan { Bill, Plan }
+import ./plan { Bill, Plan, Promise }
 import ./random_plans { days_after, random_plan }
 import ./simulation { Run, Simulation }
 import ./work { Job }
@@ -107,6 +107,27 @@ fn expect_invoice(invoice: Invoice, plan: Plan, client: Str, cents: Int, due: In
   }
 }
 
+fn expect_promised(portions: [Invoice], plan: Plan, promise: Promise, cents: Int) {
+  var cents_left = cents, last_paid: Int? = none, has_missed = false
+  for at, part in promise.parts {
+    due = time.days_between(plan.start, part.date)
+    expect portions[at].total == part.amount and portions[at].due == due
+    cents_left -= part.amount.units
+    if portions[at].paid is some(day) {
+      expect promise.chance_percent > 0 and not has_missed
+      expect day >= due and day >= (last_paid else 0)
+      expect day - due <= promise.most_days_late or day == last_paid
+      last_paid = day
+    } else {
+      expect promise.chance_percent < 100
+      has_missed = true
+    }
+  }
+
+  rest = portions[promise.parts.size..].map(portion => (portion.total.units, portion.paid))
+  if cents_left == 0 { expect rest.is_empty() } else { expect rest == [(cents_left, none)] }
+}
+
 fn is_due(bill: Bill, date: Date, start: Date) -> Bool {
   is_running = bill.due <= date <= (bill.until else date)
   is_its_day = is_running and falls_on(date, bill.due.day)
@@ -183,26 +204,24 @@ test "a run's jobs, diary, invoices and balances are the model's" (seed: Int) {
   expect run.diary == model_diary(plan, run.jobs)
 
   sales = model_sales(plan, run)
-  expect run.invoices.size == plan.invoices.size + sales.size
+  var listed = 0
   for at, open in plan.invoices {
-    expect_invoice(
-      run.invoices[at],
-      plan,
-      open.client,
-      open.total.units,
-      time.days_between(plan.start, open.due),
-    )
+    portions = run.invoices.filter(invoice => invoice.origin is :open(other, _) and other == at)
+    expect portions == run.invoices[listed..listed + portions.size]
+    listed += portions.size
+    if open.promise is some(promise) {
+      expect_promised(portions, plan, promise, open.total.units)
+    } else {
+      expect portions.size == 1
+      due = time.days_between(plan.start, open.due)
+      expect_invoice(portions[0], plan, open.client, open.total.units, due)
+    }
   }
 
+  expect run.invoices.size == listed + sales.size
   for at, sale in sales {
     due = sale.day + plan.client(sale.client).terms_days
-    expect_invoice(
-      run.invoices[plan.invoices.size + at],
-      plan,
-      sale.client,
-      sale.net + sale.vat,
-      due,
-    )
+    expect_invoice(run.invoices[listed + at], plan, sale.client, sale.net + sale.vat, due)
   }
 
   pay = payroll.payslip(plan.pay.gross, plan.payroll_taxes)

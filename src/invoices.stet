@@ -5,22 +5,60 @@ import ./calendar { Calendar, Day }
 import ./lateness { draw_payment_day }
 import ./ledger { Entry }
 import ./money { Euros, is_percent_of, percent_of }
-import ./plan { Client, OpenInvoice, Plan }
+import ./plan { Client, OpenInvoice, Plan, Promise }
+import ./promises { draw_part_days, is_outcome_of }
 import ./work { Job, days_sold }
 
 // Each Int is a position: in the plan's open invoices, or in the run's jobs.
-pub type Origin = open(invoice: Int) | work(job: Int, charge: Charge)
+pub type Origin = open(invoice: Int, portion: Portion) | work(job: Int, charge: Charge)
+
+// A run lists an open invoice with a promise as several: one for each part, and one for any rest.
+pub type Portion = whole | part(Int) | unpromised
 
 // `paid` is none if the client never pays, and may be after the forecast's end.
 pub data Invoice { origin: Origin, total: Euros, due: Day, paid: Day? }
 
-// The plan's open invoices come first, once each.
-pub spec fn lists_open_once(invoices: [Invoice], open: [OpenInvoice]) -> Bool {
-  open.size <= invoices.size and every at, invoice in invoices {
-    if at < open.size {
-      invoice.origin == :open(at) and invoice.total == open[at].total
+// Whether this is all or some of the plan's open invoice at this position.
+pub fn Invoice.is_portion_of(self, position: Int) -> Bool {
+  @origin is :open(invoice, _) and invoice == position
+}
+
+// Each of the plan's open invoices is listed once, whole or as its promise splits it.
+pub spec fn lists_open_once(invoices: [Invoice], open: [OpenInvoice], calendar: Calendar) -> Bool {
+  (every invoice in invoices {
+    if invoice.origin is :open(at, _) { 0 <= at < open.size }
+  })
+    and every at in 0..open.size {
+      are_portions_of(invoices.filter(invoice => invoice.is_portion_of(at)), at, open[at], calendar)
+    }
+}
+
+pub spec fn are_portions_of(
+  portions: [Invoice],
+  position: Int,
+  open: OpenInvoice,
+  calendar: Calendar,
+) -> Bool {
+  portions.sum(portion => portion.total) == open.total and match open.promise {
+    none => portions is [whole] and whole.origin == :open(position, :whole)
+    some(promise) => follow_promise(portions, position, promise, calendar)
+  }
+}
+
+// The parts come once each, in order. Any rest follows, and is never paid.
+pub spec fn follow_promise(
+  portions: [Invoice],
+  position: Int,
+  promise: Promise,
+  calendar: Calendar,
+) -> Bool {
+  promise.parts.size <= portions.size <= promise.parts.size + 1 and every at, portion in portions {
+    if at < promise.parts.size {
+      portion.origin == :open(position, :part(at))
+        and portion.total == promise.parts[at].amount
+        and is_outcome_of(portions.map(each => each.paid), at, promise, calendar)
     } else {
-      invoice.origin is :work(_, _)
+      portion.origin == :open(position, :unpromised) and portion.total > 0 and portion.paid is none
     }
   }
 }
@@ -86,18 +124,23 @@ pub fn draw_invoices(
   diary: [Int?],
   edit rng: Rng,
 ) -> List<Invoice> {
-  claim lists_open_once(result, plan.invoices)
+  claim lists_open_once(result, plan.invoices, calendar)
   claim bills_only_work_done(result, jobs, diary) and bills_no_day_twice(result)
   claim bills_on_clients_terms(result, jobs, plan)
   claim if diary.size == calendar.day_count() { bills_all_work_done(result, jobs, diary) }
 
   var invoices = List<Invoice>()
   for position, open in plan.invoices {
-    invariant invoices.size == position and lists_open_once(invoices, plan.invoices[..position])
+    invariant lists_open_once(invoices, plan.invoices[..position], calendar)
 
+    // This is drawn even if a promise replaces it, or the promise would shift every later draw.
     due = calendar.day_of(open.due)
     paid = draw_payment_day(plan.client(open.client), due, edit rng)
-    invoices.push(Invoice { origin: :open(position), total: open.total, due, paid })
+    if open.promise is some(promise) {
+      invoices.append(draw_promised_portions(open, position, promise, calendar, rng))
+    } else {
+      invoices.push(Invoice { origin: :open(position, :whole), total: open.total, due, paid })
+    }
   }
 
   months = calendar.months()
@@ -115,6 +158,40 @@ pub fn draw_invoices(
   }
 
   invoices
+}
+
+// Each promise has its own random stream. That's seeded from a copy of the run's, so that however
+// much a promise draws, the rest of the run stays as it was.
+fn draw_promised_portions(
+  open: OpenInvoice,
+  position: Int,
+  promise: Promise,
+  calendar: Calendar,
+  run_rng: Rng,
+) -> List<Invoice> {
+  claim follow_promise(result, position, promise, calendar)
+  claim result.sum(portion => portion.total) == open.total
+
+  var seeds = run_rng
+  var rng = random.stream(seeds.next(), position)
+  days = draw_part_days(promise, calendar, edit rng)
+  var portions = List<Invoice>()
+  for at, part in promise.parts {
+    portions.push(Invoice {
+      origin: :open(position, :part(at)),
+      total: part.amount,
+      due: calendar.day_of(part.date),
+      paid: days[at],
+    })
+  }
+
+  rest = promise.rest_of(open.total)
+  if rest > 0 {
+    due = calendar.day_of(open.due)
+    portions.push(Invoice { origin: :open(position, :unpromised), total: rest, due, paid: none })
+  }
+
+  portions
 }
 
 fn draw_job_invoices(

@@ -20,6 +20,6 @@ test "a new invoice has its client's terms, VAT rate and delays" {
 
 test "only an invoice that's paid within the forecast brings money in" {
   days: List<Day?> = [none, 9, 10]
-  invoices = days.map(paid => Invoice { origin: :open(0), total: 5, due: 0, paid })
+  invoices = days.map(paid => Invoice { origin: :open(0, :whole), total: 5, due: 0, paid })
   expect receipts(invoices, 10) == [Entry { day: 9, movement: :receipt(1, 5) }]
 }

@@ -12,6 +12,8 @@ const owing_forecast: Str = embed "../test/owing.forecast"
 const owing_replay: Str = embed "../test/owing.replay"
 const old_dates_forecast: Str = embed "../test/old_dates.forecast"
 const untested_gap_forecast: Str = embed "../test/untested_gap.forecast"
+const promises_text: Str = embed "../test/promises.jsonc"
+const promises_replay: Str = embed "../test/promises.replay"
 
 fn with_tool(scene: fn()) {
   scenarios.run(main, autostart: false, files: [("certain", certain_text)], scene)
@@ -154,5 +156,12 @@ test "signed work, a lost offer and one that can start today may have old dates"
     ])
     write_file("plan", plan.replace(`"gross": 2500`, `"gross": 3500`))
     expect run_command("forecast plan --runs 20") == CommandResult { stdout: old_dates_forecast }
+  })
+}
+
+test "a replay has a row and a receipt for each part of a promise" with scenarios {
+  with_tool(() => {
+    write_file("plan", promises_text)
+    expect run_command("replay plan") == CommandResult { stdout: promises_replay }
   })
 }

@@ -74,6 +74,14 @@ pub data OpenInvoice {
 pub data Promise { chance_percent: Percent = 100, most_days_late: Wait = 0, parts: List<Part> = [] }
 pub data Part { date: Date, amount: Amount }
 
+// What the parts leave of their invoice's total.
+pub fn Promise.rest_of(self, total: Amount) -> Amount {
+  claim result + @parts.sum(part => part.amount) == total
+
+  Amount.of(total - @parts.sum(part => part.amount))
+    else panic("plan_file refuses parts that exceed the total")
+}
+
 pub type Price = per_day(Amount) | fixed(Amount)
 
 pub data Contract {

@@ -3,8 +3,8 @@ import random { Rng }
 import time { Date }
 import ./money { Amount, Euros, Hundredths }
 import ./plan {
-  Availability, Bill, Client, Contract, DaysOff, OpenInvoice, Pay, Plan, Repeat, TaxOwed, Vat,
-  Weekday,
+  Availability, Bill, Client, Contract, DaysOff, OpenInvoice, Part, Pay, Plan, Promise, Repeat,
+  TaxOwed, Vat, Weekday,
 }
 import ./samples { date, example_plan }
 
@@ -43,6 +43,11 @@ pub fn random_plan(seed: Int) -> Plan {
 
   for n in 0..rng.below(5) { plan.contracts.push(any_contract(n, edit rng)) }
   for _ in 0..rng.below(4) { plan.bills.push(any_bill(edit rng)) }
+  for edit invoice in plan.invoices {
+    if rng.chance(0.4) {
+      invoice.promise = any_promise(invoice.total, plan.start, edit rng)
+    }
+  }
 
   plan
 }
@@ -75,6 +80,21 @@ fn any_client(name: Str, edit rng: Rng) -> Client {
     never_paid: u32(rng.below(2)),
     vat_percent: if rng.chance(0.3) { 9 } else { none },
   }
+}
+
+// The parts are often close enough to overtake each other, and may leave a rest.
+pub fn any_promise(total: Amount, start: Date, edit rng: Rng) -> Promise? {
+  most_days_late = if rng.chance(0.3) { 0 } else { rng.below(30) }
+  var parts = List<Part>(), cents_left = total.units, due = rng.below(30) - most_days_late
+  while cents_left > 0 and parts.size < 3 {
+    cents = if rng.chance(0.3) { cents_left } else { rng.between(1, cents_left) }
+    parts.push(Part { date: days_after(start, due), amount: Euros.units(cents) })
+    cents_left -= cents
+    due += rng.between(1, 20)
+  }
+
+  if parts.is_empty() { return none }
+  Promise { chance_percent: Hundredths([0, 60, 90, 100][rng.below(4)]), most_days_late, parts }
 }
 
 fn any_contract(n: Int, edit rng: Rng) -> Contract {

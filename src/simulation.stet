@@ -95,8 +95,8 @@ pub fn Simulation.play(self, number: Int) -> Run uses nothing {
   // Each contract is won at most once, and on its own terms.
   claim work.are_won_from(result.jobs, @plan.contracts, @calendar)
 
-  // Each invoice is paid at most once.
-  claim lists_open_once(result.invoices, @plan.invoices)
+  // Each invoice, or each part of its promise, is paid at most once.
+  claim lists_open_once(result.invoices, @plan.invoices, @calendar)
   claim pays_each_once(result.ledger.entries, result.invoices, @calendar.day_count())
   claim receipts_match(result.ledger.entries, result.invoices)
 

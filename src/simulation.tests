@@ -1,5 +1,7 @@
 import ./payroll
-import ./samples { certain_plan, example_plan }
+import ./plan { OpenInvoice, Part, Promise }
+import ./random_plans { any_promise, random_plan }
+import ./samples { certain_plan, date, example_plan, is_near }
 
 test "a run, worked out by hand" {
   plan = certain_plan()
@@ -30,4 +32,43 @@ test "a run depends on its seed and its number" {
   expect Simulation(example_plan(), 7).play(3).invoices == first
   expect Simulation(example_plan(), 7).play(4).invoices != first
   expect Simulation(example_plan(), 8).play(3).invoices != first
+}
+
+test "a promise changes no contract, no other invoice and nothing that goes out" (seed: Int) {
+  plan = random_plan(seed)
+  before = Simulation(plan, seed).play(1)
+  var rng = random.new(seed)
+  for at, open in plan.invoices {
+    var changed = plan
+    changed.invoices[at].promise = any_promise(open.total, plan.start, edit rng)
+    after = Simulation(changed, seed).play(1)
+    expect after.jobs == before.jobs and after.diary == before.diary
+    expect after.invoices.filter(invoice => not invoice.is_portion_of(at))
+      == before.invoices.filter(invoice => not invoice.is_portion_of(at))
+    expect after.ledger.entries.filter(entry => not entry.is_receipt())
+      == before.ledger.entries.filter(entry => not entry.is_receipt())
+    expect after.ledger.still_owed == before.ledger.still_owed
+  }
+}
+
+test "two promises and another invoice are paid independently of each other" {
+  var plan = Plan { ..certain_plan(), months: 1, contracts: [] }
+  plan.clients[0].never_paid = 1
+  promise = Promise { chance_percent: 50, parts: [Part { date: plan.start, amount: 1 }] }
+
+  // These are too late for their history to draw anything, so the run's stream stands still.
+  late = OpenInvoice { number: "1", client: "Kask", total: 1, due: date("2020-01-01"), promise }
+  plan.invoices = [
+    late,
+    OpenInvoice { ..late, number: "2" },
+    OpenInvoice { ..late, number: "3", due: plan.start, promise: none },
+  ]
+
+  simulation = Simulation(plan, 1)
+  var outcomes = Map<List<Bool>, Int>()
+  for run in 1..=4000 {
+    outcomes.increment(simulation.play(run).invoices.map(invoice => invoice.paid is none))
+  }
+
+  expect outcomes.size == 8 and outcomes.all((_, count) => is_near(count, 500))
 }

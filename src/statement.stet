@@ -5,7 +5,7 @@ import ./invoices { Invoice }
 import ./ledger { Movement }
 import ./money { Euros, show }
 import ./payroll { Payslip, payslip }
-import ./plan { Plan }
+import ./plan { Part, Plan }
 import ./report { movement_name }
 import ./simulation { Run, Simulation }
 
@@ -44,7 +44,7 @@ fn Statement.invoices(self) -> Text {
     rows.push([
       @invoice_name(invoice),
       if invoice.origin is :work(_, charge) { @date_of(charge.issued) } else { "earlier" },
-      if invoice.origin is :open(at) { "{@plan.invoices[at].due}" } else { @date_of(invoice.due) },
+      @due_date(invoice),
       if invoice.paid is some(day) { @date_of(day) } else { "never" },
       show(invoice.total),
     ])
@@ -93,12 +93,32 @@ fn Statement.entry_name(self, movement: Movement) -> Text {
 
 fn Statement.invoice_name(self, invoice: Invoice) -> Text {
   match invoice.origin {
-    :open(at) => "{@plan.invoices[at].client}: invoice {@plan.invoices[at].number}"
+    :open(at, portion) => {
+      name: Text = "{@plan.invoices[at].client}: invoice {@plan.invoices[at].number}"
+      match portion {
+        :whole => name
+        :part(part) => "{name}, part {part + 1} of {@promised_parts(at).size}"
+        :unpromised => "{name}, not promised"
+      }
+    }
     :work(job, charge) => {
       contract = @plan.contracts[@run.jobs[job].contract]
       "{contract.client}: {contract.name}, {charge.days.with_noun("day", "days")}"
     }
   }
+}
+
+fn Statement.due_date(self, invoice: Invoice) -> Text {
+  match invoice.origin {
+    :open(at, :part(part)) => "{@promised_parts(at)[part].date}"
+    :open(at, :whole | :unpromised) => "{@plan.invoices[at].due}"
+    :work(_, _) => @date_of(invoice.due)
+  }
+}
+
+fn Statement.promised_parts(self, invoice: Int) -> [Part] {
+  promise = @plan.invoices[invoice].promise else panic("only a promise is paid in parts")
+  promise.parts
 }
 
 fn Statement.date_of(self, day: Day) -> Text {
