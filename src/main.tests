@@ -13,6 +13,7 @@ const owing_replay: Str = embed "../test/owing.replay"
 const old_dates_forecast: Str = embed "../test/old_dates.forecast"
 const untested_gap_forecast: Str = embed "../test/untested_gap.forecast"
 const promises_text: Str = embed "../test/promises.jsonc"
+const promises_forecast: Str = embed "../test/promises.forecast"
 const promises_replay: Str = embed "../test/promises.replay"
 
 fn with_tool(scene: fn()) {
@@ -163,5 +164,12 @@ test "a replay has a row and a receipt for each part of a promise" with scenario
   with_tool(() => {
     write_file("plan", promises_text)
     expect run_command("replay plan") == CommandResult { stdout: promises_replay }
+  })
+}
+
+test "a forecast counts what's promised, however late, and names what isn't" with scenarios {
+  with_tool(() => {
+    write_file("plan", promises_text)
+    expect run_command("forecast plan --runs 20") == CommandResult { stdout: promises_forecast }
   })
 }

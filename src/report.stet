@@ -7,7 +7,7 @@ import ./ledger { Movement }
 import ./money { Amount, Hundredths, show }
 import ./pay_trials { allowed_short_runs }
 import ./payroll { payslip }
-import ./plan { Plan }
+import ./plan { OpenInvoice, Plan }
 import ./simulation { Simulation }
 
 type Report { simulation: read Simulation, plan: read Plan, forecast: read Forecast, allowed: Int }
@@ -161,14 +161,22 @@ fn Report.omissions(self) -> Text {
   calendar = @simulation.calendar
   var text = "Not counted\n- Money that moves after {calendar.last_date()}, apart from the taxes still owed.\n"
   for invoice in @plan.invoices {
-    if lateness.is_past_hope(@plan.client(invoice.client), calendar.day_of(invoice.due)) {
-      text.add(
-        "- Invoice {invoice.number} for {show(invoice.total)}: {invoice.client} has never paid this late.\n"
-      )
-    }
+    reason = @reason_not_counted(invoice) else continue
+    text.add("- Invoice {invoice.number} for {show(invoice.total)}: {reason}.\n")
   }
 
   text
+}
+
+fn Report.reason_not_counted(self, invoice: OpenInvoice) -> Text? {
+  if invoice.promise is some(promise) {
+    rest = promise.rest_of(invoice.total)
+    return if rest > 0 { "{show(rest)} of it isn't promised" } else { none }
+  }
+
+  due = @simulation.calendar.day_of(invoice.due)
+  if not lateness.is_past_hope(@plan.client(invoice.client), due) { return none }
+  "{invoice.client} has never paid this late"
 }
 
 fn Report.gross_and_net(self, gross: Amount) -> Text {
