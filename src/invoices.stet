@@ -259,3 +259,17 @@ pub fn receipts(invoices: [Invoice], day_count: Int) -> List<Entry> {
 
   entries
 }
+
+// Whether the entry pays all or some of the plan's open invoice at this position.
+pub fn is_receipt_for(entry: Entry, invoices: [Invoice], position: Int) -> Bool {
+  entry.movement is :receipt(at, _)
+    and invoices.get(at) is some(invoice)
+    and invoice.is_portion_of(position)
+}
+
+pub spec fn received_for(entries: [Entry], invoices: [Invoice], position: Int) -> Euros {
+  entries.sum(entry => match entry.movement {
+    :receipt(_, amount) if is_receipt_for(entry, invoices, position) => amount
+    else => 0
+  })
+}

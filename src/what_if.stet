@@ -1,0 +1,45 @@
+// Whether a run would be short if one open invoice were paid now, or never.
+import ./invoices { Invoice, is_receipt_for, received_for }
+import ./ledger { Entry, Ledger }
+import ./money { Euros }
+import ./payroll { Payslip }
+import ./simulation { Run }
+
+// The plan's open invoice at position `invoice` brings in `paid_now` on the first day, after that
+// day's outgoings, and nothing else ever.
+pub data WhatIf { invoice: Int, paid_now: Euros }
+
+fn is_first_day_outgoing(entry: Entry) -> Bool { entry.day <= 0 and not entry.is_receipt() }
+
+// The balance once the first `count` entries have been posted, without anything from the invoice.
+spec fn WhatIf.other_cash(self, run: Run, count: Int, pay: Payslip) -> Euros {
+  run.ledger.balance_after(count, pay)
+    - received_for(run.ledger.entries[..count], run.invoices, @invoice)
+}
+
+spec fn WhatIf.balance_after(self, run: Run, count: Int, pay: Payslip) -> Euros {
+  has_come = count > 0 and not is_first_day_outgoing(run.ledger.entries[count - 1])
+  @other_cash(run, count, pay) + if has_come { @paid_now } else { 0 }
+}
+
+pub spec fn WhatIf.is_short(self, run: Run, pay: Payslip, floor: Euros) -> Bool {
+  end = run.ledger.entries.size
+  (any count in 0..=end { @balance_after(run, count, pay) < floor })
+    or @other_cash(run, end, pay) + @paid_now - run.ledger.still_owed.exact_total(pay) < floor
+}
+
+pub fn WhatIf.falls_short(self, run: Run, pay: Payslip, floor: Euros) -> Bool {
+  claim result == @is_short(run, pay, floor)
+
+  var other_cash = run.ledger.opening, balance = run.ledger.opening
+  for at, entry in run.ledger.entries {
+    invariant other_cash == @other_cash(run, at, pay) and balance == @balance_after(run, at, pay)
+    invariant every count in 0..at { @balance_after(run, count, pay) >= floor }
+
+    if balance < floor { return true }
+    if not is_receipt_for(entry, run.invoices, @invoice) { other_cash += entry.change(pay) }
+    balance = if is_first_day_outgoing(entry) { other_cash } else { other_cash + @paid_now }
+  }
+
+  balance < floor or other_cash + @paid_now - run.ledger.still_owed.total(pay) < floor
+}
