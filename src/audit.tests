@@ -1,6 +1,7 @@
 // Audits runs of random plans against a slow model, which walks the dates and counts whole cents.
 // It takes only a run's luck as given, and calls none of the program's rules.
 import time { Date }
+import ./chase { InvoiceOutlook, make_chase }
 import ./forecast { make_forecast }
 import ./invoices { Invoice }
 import ./money { Euros, Percent }
@@ -107,6 +108,10 @@ fn expect_invoice(invoice: Invoice, plan: Plan, client: Str, cents: Int, due: In
   }
 }
 
+fn is_from(invoice: Invoice, position: Int) -> Bool {
+  invoice.origin is :open(at, _) and at == position
+}
+
 fn expect_promised(portions: [Invoice], plan: Plan, promise: Promise, cents: Int) {
   var cents_left = cents, last_paid: Int? = none, has_missed = false
   for at, part in promise.parts {
@@ -197,6 +202,12 @@ fn model_books(plan: Plan, run: Run) -> Books {
   Books { balances, after_taxes: cash - payroll_accrued - max(vat_accrued, 0) - listed_unpaid }
 }
 
+fn model_is_short(plan: Plan, run: Run) -> Bool {
+  books = model_books(plan, run)
+  floor = plan.floor.units
+  books.after_taxes < floor or books.balances.any(((lowest, _)) => lowest < floor)
+}
+
 test "a run's jobs, diary, invoices and balances are the model's" (seed: Int) {
   plan = random_plan(seed)
   run = Simulation(plan, seed).play(1)
@@ -206,7 +217,7 @@ test "a run's jobs, diary, invoices and balances are the model's" (seed: Int) {
   sales = model_sales(plan, run)
   var listed = 0
   for at, open in plan.invoices {
-    portions = run.invoices.filter(invoice => invoice.origin is :open(other, _) and other == at)
+    portions = run.invoices.filter(invoice => is_from(invoice, at))
     expect portions == run.invoices[listed..listed + portions.size]
     listed += portions.size
     if open.promise is some(promise) {
@@ -236,19 +247,63 @@ test "the advice is the most that leaves the floor and the tax money in enough r
   simulation = Simulation(plan, seed)
   forecast = make_forecast(simulation, 5)
   runs = List.filled_by(5, index => simulation.play(index + 1))
-  floor = plan.floor.units
 
   var best: Euros? = none
   for trial in forecast.trials {
     plan.pay.gross = trial.gross
-    short_runs = runs
-      .map(run => model_books(plan, run))
-      .count(
-        books => books.after_taxes < floor or books.balances.any(((lowest, _)) => lowest < floor)
-      )
+    short_runs = runs.count(run => model_is_short(plan, run))
     expect trial.short_runs == short_runs
     if short_runs * 10_000 <= runs.size * plan.risk_limit_percent.units { best = trial.gross }
   }
 
   expect forecast.sustainable?.gross == best
+}
+
+// The same run, except that all of one open invoice is paid on this day, or never.
+fn with_payment(plan: Plan, run: Run, position: Int, paid: Int?) -> Run {
+  total = plan.invoices[position].total
+  whole = Invoice { origin: :open(position, :whole), total, due: 0, paid }
+  Run { ..run, invoices: run.invoices.filter(invoice => not is_from(invoice, position)) + [whole] }
+}
+
+fn model_paid_by(plan: Plan, runs: [Run], position: Int, percent: Int) -> Int? {
+  for day in 0..model_dates(plan).size {
+    paid = runs.count(run => {
+      in_by_then = run.invoices.filter(
+        invoice => is_from(invoice, position) and invoice.paid is some(came) and came <= day
+      )
+      in_by_then.sum(invoice => invoice.total) == plan.invoices[position].total
+    })
+
+    if paid * 100 >= percent * runs.size { return day }
+  }
+
+  none
+}
+
+test "whom to chase is what the model finds, once it has changed each run" (seed: Int) {
+  var plan = random_plan(seed)
+
+  // At this floor the first run gets by or fails by a cent, so each payment matters.
+  books = model_books(plan, Simulation(plan, seed).play(1))
+  lowest = books.balances.map(((low, _)) => low).min() else panic("a forecast has days")
+  plan.floor = Euros.units(min(lowest, books.after_taxes) + seed.floor_mod(2))
+
+  simulation = Simulation(plan, seed)
+  runs = List.filled_by(4, index => simulation.play(index + 1))
+  var rows = List.filled_by(plan.invoices.size, at => InvoiceOutlook {
+    invoice: at,
+    median_paid_by: model_paid_by(plan, runs, at, 50),
+    bad_paid_by: model_paid_by(plan, runs, at, 95),
+    short_if_paid_now: runs.count(run => model_is_short(plan, with_payment(plan, run, at, 0))),
+    short_if_never_paid: runs.count(run => model_is_short(plan, with_payment(plan, run, at, none))),
+  })
+
+  // Sorts are stable, so the last decides first.
+  rows.sort_by(row => runs.size - row.short_if_never_paid)
+  rows.sort_by(row => row.short_if_paid_now)
+
+  chase = make_chase(simulation, runs.size)
+  expect chase.short_runs == runs.count(run => model_is_short(plan, run))
+  expect chase.invoices == rows
 }

@@ -273,3 +273,13 @@ pub spec fn received_for(entries: [Entry], invoices: [Invoice], position: Int) -
     else => 0
   })
 }
+
+// The day by which the whole of the plan's open invoice is in, or none if it never is.
+pub fn paid_in_full_on(invoices: [Invoice], position: Int) -> Day? {
+  var last = 0
+  for invoice in invoices {
+    if invoice.is_portion_of(position) and invoice.total > 0 { last = max(last, try invoice.paid) }
+  }
+
+  last
+}

@@ -36,9 +36,9 @@ spec fn Tally.counts_runs(
     }
 }
 
-const batch_count = 16
+pub const batch_count = 16
 
-fn first_run_of(batch: Size, runs: RunCount) -> Size { 1 + runs * batch / batch_count }
+pub fn first_run_of(batch: Size, runs: RunCount) -> Size { 1 + runs * batch / batch_count }
 
 // This does what `parallel.fold` would, in a way that a proof can follow.
 fn tally_in_parallel(
