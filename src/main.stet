@@ -2,6 +2,8 @@
 import cli
 import io
 import system
+import ./chase { make_chase }
+import ./chase_report
 import ./forecast { RunCount, make_forecast }
 import ./money { Amount }
 import ./plan_file { InvalidPlan }
@@ -18,6 +20,7 @@ data Runway { command: Command }
 type Command =
   | example                                    // print a commented plan to start from
   | forecast(plan: cli.File, ForecastOptions)  // report cash ranges, risky dates and pay
+  | chase(plan: cli.File, ForecastOptions)     // show which open invoices are most worth a call
   | replay(plan: cli.File, ReplayOptions)      // show one run's work, invoices and cash
 
 data ForecastOptions {
@@ -46,6 +49,10 @@ fn output_of(command: Command) -> Text {
     :forecast(file, options) => {
       simulation = load(file, options.seed, options.pay)
       report.render(simulation, make_forecast(simulation, options.runs))
+    }
+    :chase(file, options) => {
+      simulation = load(file, options.seed, options.pay)
+      chase_report.render(simulation, make_chase(simulation, options.runs))
     }
     :replay(file, options) => statement.render(load(file, options.seed, options.pay), options.run)
   }

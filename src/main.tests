@@ -15,6 +15,9 @@ const untested_gap_forecast: Str = embed "../test/untested_gap.forecast"
 const promises_text: Str = embed "../test/promises.jsonc"
 const promises_forecast: Str = embed "../test/promises.forecast"
 const promises_replay: Str = embed "../test/promises.replay"
+const promises_chase: Str = embed "../test/promises.chase"
+const lower_pay_chase: Str = embed "../test/lower_pay.chase"
+const first_day_chase: Str = embed "../test/first_day.chase"
 
 fn with_tool(scene: fn()) {
   scenarios.run(main, autostart: false, files: [("certain", certain_text)], scene)
@@ -114,6 +117,8 @@ test "a bad plan exits with 1, and a missing file or a bad option with 2" with s
       == CommandResult { exit_code: 2, stderr: "runway: \"x\": no such file or folder\n" }
     expect run_command("forecast certain --runs 0").exit_code == 2
     expect run_command("forecast certain --pay -1").exit_code == 2
+    expect run_command("chase x").exit_code == 2
+    expect run_command("chase certain --runs 0").exit_code == 2
     expect run_command("--help").stdout.contains("usage")
   })
 }
@@ -124,7 +129,7 @@ fn contract(name: Str, chance: Str, dates: Str) -> Text {
   "\{\"name\": \"{name}\", \"chance_percent\": {chance}, {terms}, {dates}}"
 }
 
-test "both commands refuse an offer that should have started already" with scenarios {
+test "each command refuses an offer that should have started already" with scenarios {
   with_tool(() => {
     write_file("range", one_month_with("contracts", [
       contract("Signed", "100", `"start": "2027-01-04"`),
@@ -136,7 +141,7 @@ test "both commands refuse an offer that should have started already" with scena
 
     reason = "had to start by 2027-01-31, before the plan's start."
     advice = "Update its dates, or make its chance_percent 0 or 100"
-    for command in ["forecast", "replay"] {
+    for command in ["forecast", "chase", "replay"] {
       for (file, name) in [("range", "Old offer"), ("day", "Workshop")] {
         expect run_command("{command} {file}") == CommandResult {
           exit_code: 1,
@@ -171,5 +176,71 @@ test "a forecast counts what's promised, however late, and names what isn't" wit
   with_tool(() => {
     write_file("plan", promises_text)
     expect run_command("forecast plan --runs 20") == CommandResult { stdout: promises_forecast }
+  })
+}
+
+test "chase lists first what helps most if it's paid, then what hurts most if not" with scenarios {
+  with_tool(() => {
+    write_file("plan", promises_text)
+    expect run_command("chase plan --runs 20") == CommandResult { stdout: promises_chase }
+    expect run_command("chase plan --runs 1 --seed 7 --pay 2000")
+      == CommandResult { stdout: lower_pay_chase }
+  })
+}
+
+test "an invoice that's paid now doesn't cover a bill on the first day" with scenarios {
+  with_tool(() => {
+    invoice = `{"number": "21", "client": "Kask", "total": 9000, "due": "2027-02-15"}`
+    bill = `{"name": "Laptop", "total": 2600.01, "due": "2027-02-01", "repeats": "once"}`
+    plan = one_month_with("invoices", [invoice]).replace(`"work"`, "\"bills\": [{bill}], \"work\"")
+    write_file("plan", plan)
+    expect run_command("chase plan --runs 20") == CommandResult { stdout: first_day_chase }
+  })
+}
+
+test "an invoice that's sometimes late has a later day when things go badly" with scenarios {
+  with_tool(() => {
+    invoice = `{"number": "7", "client": "Kask", "total": 9000, "due": "2027-02-15"}`
+    write_file("plan", one_month_with("invoices", [invoice]).replace("[0]", "[0, 0, 0, 5]"))
+    expect run_command("chase plan --runs 200").stdout
+      .ends_with("9,000.00  2027-02-15  2027-02-20     0.00%     100.00%\n")
+  })
+}
+
+test "chase says so if no invoice is open" with scenarios {
+  with_tool(() => {
+    write_file("plan", one_month_text)
+    stdout = """
+      Open invoices from 2027-02-01 to 2027-02-28, in euros (10,000 runs, seed 1)
+
+      At a monthly pay of 2,500.00 gross, 100.00% of runs are short.
+
+      No invoices are open.
+
+      """
+    expect run_command("chase plan") == CommandResult { stdout }
+  })
+}
+
+// The one-month plan, with an overdue invoice for 930 that has this promise.
+fn one_month_promising(number: Str, promise: Str) -> Text {
+  terms = `"client": "Kask", "total": 930, "due": "2027-01-10"`
+  one_month_with("invoices", ["\{\"number\": \"{number}\", {terms}, \"promise\": {promise}}"])
+}
+
+test "each command refuses a promise that's too large or out of date" with scenarios {
+  with_tool(() => {
+    too_large = `{"parts": [{"date": "2027-02-10", "amount": 430},`
+      + ` {"date": "2027-02-20", "amount": 500.01}]}`
+    out_of_date = `{"most_days_late": 6, "parts": [{"date": "2027-01-25", "amount": 430},`
+      + ` {"date": "2027-02-20", "amount": 500}]}`
+    for (number, promise) in [("2026-077", too_large), ("2026-078", out_of_date)] {
+      write_file("plan", one_month_promising(number, promise))
+      for command in ["forecast", "chase", "replay"] {
+        refusal = run_command("{command} plan")
+        expect refusal.exit_code == 1 and refusal.stdout == ""
+        expect refusal.stderr.starts_with("runway: invoice \"{number}\": ")
+      }
+    }
   })
 }

@@ -26,12 +26,17 @@ fn Report.has_pay_day(self) -> Bool {
   @simulation.fixed_entries.any(entry => entry.movement is :net_pay)
 }
 
+pub fn heading(title: Str, simulation: Simulation, runs: Int) -> Text {
+  calendar = simulation.calendar
+  played = "{runs.with_noun("run", "runs")}, seed {simulation.seed}"
+  "{title} from {calendar.first_date()} to {calendar.last_date()}, in euros ({played})"
+}
+
 fn Report.summary(self) -> Text {
   calendar = @simulation.calendar
   risk = @share(@forecast.short_runs_by(calendar.day_count() - 1))
-  runs = "{@forecast.runs.with_noun("run", "runs")}, seed {@simulation.seed}"
   """
-    Cash runway from {calendar.first_date()} to {calendar.last_date()}, in euros ({runs})
+    {heading("Cash runway", @simulation, @forecast.runs)}
 
     Your planned monthly pay is {@gross_and_net(@plan.pay.gross)}.
     Cash dips below the floor of {show(@plan.floor)} in {risk} of runs.
@@ -187,6 +192,6 @@ fn Report.share(self, count: Int) -> Text { percent_text(count, @forecast.runs) 
 
 // This rounds up, so that a rare shortfall never reads as 0.00%, nor a risk over the limit as at
 // it.
-fn percent_text(count: Int, total: Int) -> Text {
+pub fn percent_text(count: Int, total: Int) -> Text {
   "{Hundredths.units((count * 10_000).ceil_div(total))}%"
 }

@@ -18,7 +18,13 @@ cat > plan.jsonc << END
   "taxes_owed": [$(repeat 200 '{"name": "&", "amount": '$most', "due": "9999-12-31"}')],
   "work": { "weekdays": ["mon", "tue", "wed", "thu", "fri", "sat", "sun"], "days_per_month": 31 },
   "clients": [$(repeat 200 '{"name": "&", "terms_days": 30, "past_delays": [0, &, 36500]}')],
-  "invoices": [$(repeat 200 '{"number": "&", "client": "&", "total": &.01, "due": "2027-01-01"}')],
+  "invoices": [
+    $(repeat 200 '{"number": "&", "client": "&", "total": &.01, "due": "2027-01-01"}')
+    $(repeat 100 '{"number": "P&", "client": "&", "total": '$most', "due": "0000-01-01", \
+      "promise": {"chance_percent": 99.99, "most_days_late": 36500, "parts": [ \
+        {"date": "1930-01-01", "amount": 999999000}, {"date": "1931-01-01", "amount": &}, \
+        {"date": "9999-12-31", "amount": 0.01}]}}')
+  ],
   "contracts": [$(repeat 100 '{"name": "&", "client": "&", "chance_percent": 80, "days": 36500, \
     "price": {"per_day": '$most'}, "start": "0000-01-01", "latest_start": "2027-01-01", \
     "days_per_month": 1}')],
@@ -28,6 +34,10 @@ END
 
 "$PROGRAM" forecast plan.jsonc --runs 100 > report
 grep -q '10,001 amounts tested' report
+[ "$(grep -c "of it isn't promised" report)" = 100 ]
+
+"$PROGRAM" chase plan.jsonc --runs 100 --pay 0 > chase
+[ "$(grep -c '%$' chase)" = 300 ]
 
 # Add the printed entries up again, in cents.
 "$PROGRAM" replay plan.jsonc | tr -d ',.' | sed 's/  short$//' > replay

@@ -16,10 +16,15 @@ read -r balance date run < worst
 "$PROGRAM" replay plan.jsonc --run "$run" > replay
 grep -q "^$date .* $balance  short\$" replay
 
+# A plan without promises keeps the runs that it had before there were any, and chase plays them too.
+grep -q ', 21.62% of runs are short' first
+"$PROGRAM" chase plan.jsonc > chase
+grep -q ', 21.62% of runs are short' chase
+
 # Output that can't be written exits with 3.
 if [ -c /dev/full ]; then
   for words in --help -h help 'forecast --help' 'help replay' example 'forecast plan.jsonc' \
-    'replay plan.jsonc'
+    'chase plan.jsonc' 'replay plan.jsonc'
   do
     code=0
     "$PROGRAM" $words > /dev/full 2> error || code=$?
