@@ -52,6 +52,14 @@
   ],
 
   // Sent but not paid yet. The total is what's left to pay, with VAT.
+  //
+  // If a client says when it will pay, add that to the invoice. It replaces the client's history
+  // for that invoice, however late it is:
+  //   "promise": { "chance_percent": 80, "most_days_late": 7, "parts": [
+  //     { "date": "2027-01-25", "amount": 430 }, { "date": "2027-02-25", "amount": 370 }] }
+  // Each part is paid in full with that chance (100 if left out), and after a miss no later part
+  // is. A part may come up to most_days_late after its date (0 if left out). Whatever the parts
+  // don't cover is never paid. Once a part has come, take it off the promise and the total.
   "invoices": [
     { "number": "2026-031", "client": "Idu OÜ", "total": 930.00, "due": "2026-10-15" },
     { "number": "2026-038", "client": "Tamm AS", "total": 5208.00, "due": "2026-12-30" },

@@ -63,6 +63,12 @@ fn parts_complaint(most_days_late: Int, parts: [(Str, Str)]) -> Text {
   promise_complaint("\"most_days_late\": {most_days_late}, \"parts\": [{items.join(", ")}]")
 }
 
+test "the promise in the example's comments can be added to its first invoice" {
+  lines = example_text.lines().filter_map(line => line.strip_prefix("  //   "))
+  plan = parse(example_text.replace(`"2026-10-15"`, "\"2026-10-15\", {lines.join("")}"))
+  expect plan.invoices[0].promise is some(promise) and promise.rest_of(930) == 130
+}
+
 test "a promise needs parts, and none may be for 0" {
   expect promise_complaint(each("", `"parts": []`))
     == `invoice "2026-031": its promise has no parts`
@@ -107,11 +113,11 @@ test "a mistake is refused with its line and its reason" {
   expect complaint("[0, 2, 7, 15]", "[]")
     == `line 50: "clients[2]": past_delays is empty, so give a guess for a new client`
   expect complaint("930.00", "930.001")
-    == `line 56: "invoices[0].total": must have at most 2 digits after the point`
-  expect complaint("930.00", "-1") == `line 56: "invoices[0].total": must be 0 to 1000000000`
+    == `line 64: "invoices[0].total": must have at most 2 digits after the point`
+  expect complaint("930.00", "-1") == `line 64: "invoices[0].total": must be 0 to 1000000000`
   expect complaint(`"per_day": 480`, `"fixed": 480`)
-    == `line 66: "contracts[0]": until is only for work that's priced per day`
+    == `line 74: "contracts[0]": until is only for work that's priced per day`
   expect complaint(`"most_days": 20`, `"most_days": 2`)
-    == `line 86: "contracts[3]": most_days is less than days`
-  expect complaint("Desk", `\u001b`) == `line 102: "bills[0].name": can't have control characters`
+    == `line 94: "contracts[3]": most_days is less than days`
+  expect complaint("Desk", `\u001b`) == `line 110: "bills[0].name": can't have control characters`
 }
