@@ -23,14 +23,25 @@ pub fn Invoice.is_portion_of(self, position: Int) -> Bool {
   @origin is :open(invoice, _) and invoice == position
 }
 
-// Each of the plan's open invoices is listed once, whole or as its promise splits it.
+pub spec fn portions_of(invoices: [Invoice], position: Int) -> [Invoice] {
+  invoices.filter(invoice => invoice.is_portion_of(position))
+}
+
+// The plan's open invoices come first, in order and once each, whole or as a promise splits them.
 pub spec fn lists_open_once(invoices: [Invoice], open: [OpenInvoice], calendar: Calendar) -> Bool {
-  (every invoice in invoices {
-    if invoice.origin is :open(at, _) { 0 <= at < open.size }
-  })
-    and every at in 0..open.size {
-      are_portions_of(invoices.filter(invoice => invoice.is_portion_of(at)), at, open[at], calendar)
+  lists_open_first(invoices, open.size) and every at in 0..open.size {
+    are_portions_of(portions_of(invoices, at), at, open[at], calendar)
+  }
+}
+
+pub spec fn lists_open_first(invoices: [Invoice], open_count: Int) -> Bool {
+  every later, invoice in invoices {
+    if invoice.origin is :open(position, _) {
+      0 <= position < open_count and every earlier in 0..later {
+        invoices[earlier].origin is :open(other, _) and other <= position
+      }
     }
+  }
 }
 
 pub spec fn are_portions_of(
@@ -129,22 +140,15 @@ pub fn draw_invoices(
   claim bills_on_clients_terms(result, jobs, plan)
   claim if diary.size == calendar.day_count() { bills_all_work_done(result, jobs, diary) }
 
-  var invoices = List<Invoice>()
-  for position, open in plan.invoices {
-    invariant lists_open_once(invoices, plan.invoices[..position], calendar)
-
-    // This is drawn even if a promise replaces it, or the promise would shift every later draw.
-    due = calendar.day_of(open.due)
-    paid = draw_payment_day(plan.client(open.client), due, edit rng)
-    if open.promise is some(promise) {
-      invoices.append(draw_promised_portions(open, position, promise, calendar, rng))
-    } else {
-      invoices.push(Invoice { origin: :open(position, :whole), total: open.total, due, paid })
-    }
-  }
-
+  var invoices = draw_open_invoices(plan, calendar, edit rng)
+  spec open = invoices
   months = calendar.months()
   for position, job in jobs {
+    invariant lists_open_first(invoices, plan.invoices.size)
+    invariant every at in 0..plan.invoices.size {
+      portions_of(invoices, at) == portions_of(open, at)
+    }
+
     invariant every invoice in invoices {
       if invoice.origin is :work(done, _) { done < position }
     }
@@ -158,6 +162,44 @@ pub fn draw_invoices(
   }
 
   invoices
+}
+
+fn draw_open_invoices(plan: Plan, calendar: Calendar, edit rng: Rng) -> List<Invoice> {
+  claim lists_open_once(result, plan.invoices, calendar)
+  claim every invoice in result { invoice.origin is :open(_, _) }
+
+  var invoices = List<Invoice>()
+  for position, open in plan.invoices {
+    invariant lists_open_once(invoices, plan.invoices[..position], calendar)
+    invariant every invoice in invoices { invoice.origin is :open(_, _) }
+
+    portions = draw_portions(open, position, plan.client(open.client), calendar, edit rng)
+    spec earlier = invoices
+    invoices.extend(portions)
+    prove portions_of(invoices, position) == portions
+    prove every at in 0..position { portions_of(invoices, at) == portions_of(earlier, at) }
+  }
+
+  invoices
+}
+
+fn draw_portions(
+  open: OpenInvoice,
+  position: Int,
+  client: Client,
+  calendar: Calendar,
+  edit rng: Rng,
+) -> List<Invoice> {
+  claim are_portions_of(result, position, open, calendar)
+  claim every portion in result { portion.is_portion_of(position) }
+
+  // This is drawn even if a promise replaces it, or the promise would shift every later draw.
+  due = calendar.day_of(open.due)
+  paid = draw_payment_day(client, due, edit rng)
+  match open.promise {
+    none => [Invoice { origin: :open(position, :whole), total: open.total, due, paid }]
+    some(promise) => draw_promised_portions(open, position, promise, calendar, rng)
+  }
 }
 
 // Each promise has its own random stream. That's seeded from a copy of the run's, so that however
