@@ -51,7 +51,9 @@ pub spec fn are_portions_of(
   calendar: Calendar,
 ) -> Bool {
   portions.sum(portion => portion.total) == open.total and match open.promise {
-    none => portions is [whole] and whole.origin == :open(position, :whole)
+    none => portions is [whole]
+      and whole.origin == :open(position, :whole)
+      and if whole.paid is some(day) { day >= 0 }
     some(promise) => follow_promise(portions, position, promise, calendar)
   }
 }
@@ -289,6 +291,7 @@ pub spec fn receipts_match(entries: [Entry], invoices: [Invoice]) -> Bool {
 pub fn receipts(invoices: [Invoice], day_count: Int) -> List<Entry> {
   claim every entry in result { entry.movement is :receipt(_, _) }
   claim pays_each_once(result, invoices, day_count) and receipts_match(result, invoices)
+  claim receipts_add_up(result, invoices, day_count)
 
   var entries = List<Entry>()
   for position, invoice in invoices {
@@ -314,6 +317,65 @@ pub spec fn received_for(entries: [Entry], invoices: [Invoice], position: Int) -
     :receipt(_, amount) if is_receipt_for(entry, invoices, position) => amount
     else => 0
   })
+}
+
+pub spec fn receipts_add_up(entries: [Entry], invoices: [Invoice], day_count: Int) -> Bool {
+  every position: Int {
+    received_for(entries, invoices, position)
+      == total_paid(portions_of(invoices, position), day_count)
+  }
+}
+
+pub spec fn total_paid(invoices: [Invoice], day_count: Int) -> Euros {
+  invoices.sum(invoice => if invoice.paid is some(day) and day < day_count {
+    invoice.total
+  } else {
+    0
+  })
+}
+
+// The open invoice brings in no more than `total`, and nothing before the first day.
+pub spec fn brings_in_at_most(
+  entries: [Entry],
+  invoices: [Invoice],
+  position: Int,
+  total: Euros,
+) -> Bool {
+  received_for(entries, invoices, position) <= total and every entry in entries {
+    if entry.movement is :receipt(_, amount) and is_receipt_for(entry, invoices, position) {
+      amount >= 0 and entry.day >= 0
+    }
+  }
+}
+
+pub proof fn portions_limit_receipts(
+  entries: [Entry],
+  invoices: [Invoice],
+  position: Int,
+  open: OpenInvoice,
+  calendar: Calendar,
+) {
+  require are_portions_of(portions_of(invoices, position), position, open, calendar)
+  require receipts_match(entries, invoices),
+    receipts_add_up(entries, invoices, calendar.day_count())
+  claim brings_in_at_most(entries, invoices, position, open.total)
+
+  portions = portions_of(invoices, position)
+  portions_are_not_negative(portions, position, open, calendar)
+  prove every invoice in invoices {
+    if invoice.is_portion_of(position) { portions.has(invoice) }
+  }
+}
+
+proof fn portions_are_not_negative(
+  portions: [Invoice],
+  position: Int,
+  open: OpenInvoice,
+  calendar: Calendar,
+) {
+  require are_portions_of(portions, position, open, calendar)
+  claim every portion in portions { portion.total >= 0 and (portion.paid else 0) >= 0 }
+  claim total_paid(portions, calendar.day_count()) <= open.total
 }
 
 // The day by which the whole of the plan's open invoice is in, or none if it never is.

@@ -4,7 +4,8 @@ import ./calendar { Calendar, Month }
 import ./dues { owes_as_planned, pays_as_planned, pays_vat, vat_owed }
 import ./invoices {
   Invoice, bills_all_work_done, bills_no_day_twice, bills_on_clients_terms, bills_only_work_done,
-  draw_invoices, lists_open_once, pays_each_once, receipts, receipts_match,
+  brings_in_at_most, portions_limit_receipts, received_for, draw_invoices, lists_open_once,
+  pays_each_once, receipts, receipts_add_up, receipts_match,
 }
 import ./ledger { Entry, Ledger, StillOwed, is_outgoing }
 import ./money { Euros }
@@ -100,6 +101,11 @@ pub fn Simulation.play(self, number: Int) -> Run uses nothing {
   claim pays_each_once(result.ledger.entries, result.invoices, @calendar.day_count())
   claim receipts_match(result.ledger.entries, result.invoices)
 
+  // However its promise splits it, no open invoice brings in more than its total.
+  claim every position, open in @plan.invoices {
+    brings_in_at_most(result.ledger.entries, result.invoices, position, open.total)
+  }
+
   // Work is billed only after it's done, and only once.
   claim bills_only_work_done(result.invoices, result.jobs, result.diary)
   claim bills_no_day_twice(result.invoices)
@@ -129,6 +135,12 @@ pub fn Simulation.play(self, number: Int) -> Run uses nothing {
   diary = work.schedule(jobs, @working_days, @months, @plan.work.days_per_month)
   invoices = draw_invoices(@plan, @calendar, jobs, diary, edit rng)
   ledger = @ledger_for(invoices)
+  prove every position, open in @plan.invoices {
+    brings_in_at_most(ledger.entries, invoices, position, open.total)
+  } by {
+    portions_limit_receipts(ledger.entries, invoices, position, open, @calendar)
+  }
+
   Run { jobs, diary, invoices, ledger }
 }
 
@@ -136,6 +148,7 @@ fn Simulation.ledger_for(self, invoices: [Invoice]) -> Ledger {
   claim result.opening == @plan.cash and only_receipts_add_cash(result.entries)
   claim pays_each_once(result.entries, invoices, @calendar.day_count())
   claim receipts_match(result.entries, invoices)
+  claim receipts_add_up(result.entries, invoices, @calendar.day_count())
   claim pays_as_planned(result.entries, @plan, @calendar)
   claim pays_vat(result.entries, @net_vat(invoices), @calendar, @plan.vat.due_day)
   claim owes_as_planned(result.still_owed, @plan, @calendar)
@@ -146,10 +159,16 @@ fn Simulation.ledger_for(self, invoices: [Invoice]) -> Ledger {
   var entries = receipts(invoices, @calendar.day_count())
   prove earlier_taxes_paid(entries) == 0 and untaxed_pays(entries) == 0 and vat_paid(entries) == 0
   prove vat_paid(@fixed_entries) == 0
+  prove every position: Int {
+    received_for(@fixed_entries, invoices, position) == 0
+      and received_for(vat.entries, invoices, position) == 0
+  }
+
   prove earlier_taxes_paid(vat.entries) == 0 and untaxed_pays(vat.entries) == 0
   entries.extend(@fixed_entries)
   entries.extend(vat.entries)
   prove pays_each_once(entries, invoices, @calendar.day_count())
+  prove receipts_add_up(entries, invoices, @calendar.day_count())
   prove fixed_taxes_add_up(entries, @fixed_still_owed, @plan)
   prove vat_paid(entries) == vat_paid(vat.entries)
   Ledger(@plan.cash, entries, StillOwed { ..@fixed_still_owed, vat: vat.still_owed })
