@@ -1,12 +1,14 @@
 // Plays the forecast's runs to see when each open invoice is paid, and how much hangs on it.
 import parallel
 import ./calendar { Day }
-import ./forecast { RunCount, batch_count, first_run_of }
+import ./counting { one_if }
+import ./forecast { RunCount, batch_count, first_run_of, short_run_count }
 import ./invoices { paid_in_full_on }
+import ./money { Euros }
 import ./payroll { Payslip, payslip }
 import ./plan { Plan }
 import ./simulation { Run, Simulation }
-import ./what_if { WhatIf }
+import ./what_if { WhatIf, outcomes_bound_the_risk }
 
 // A day is none if the forecast has none by which enough runs have the whole total.
 pub data InvoiceOutlook {
@@ -20,7 +22,47 @@ pub data InvoiceOutlook {
 // The invoice that's most worth a call comes first.
 pub data Chase { runs: RunCount, short_runs: Int, invoices: List<InvoiceOutlook> }
 
+// A claim can only count calls whose result is optional, as forecast's `played_ledger` explains.
+fn played_run(simulation: Simulation, number: Int) -> Run? { simulation.play(number) }
+
+// How many of the runs numbered from `first` up to `end` are short if the invoice brings in just
+// `paid_now`.
+spec fn short_count_if(
+  invoice: Int,
+  paid_now: Euros,
+  simulation: Simulation,
+  first: Size,
+  end: Size,
+  pay: Payslip,
+) -> Int {
+  range_list(first, end).count(
+    number => played_run(simulation, number) is some(run)
+      and WhatIf { invoice, paid_now }.is_short(run, pay, simulation.plan.floor)
+  )
+}
+
 pub fn make_chase(simulation: Simulation, runs: RunCount) -> Chase uses nothing {
+  // The headline risk is the forecast's.
+  spec planned_pay = payslip(simulation.plan.pay.gross, simulation.plan.payroll_taxes)
+  claim result.runs == runs
+  claim result.short_runs == short_run_count(simulation, 1, runs + 1, planned_pay)
+
+  // Each open invoice has one row, and is tried both ways on every run.
+  spec open = simulation.plan.invoices
+  claim is_permutation(result.invoices.map(row => row.invoice), range_list(0, open.size))
+  claim every row in result.invoices {
+    open.get(row.invoice) is some(invoice)
+      and row.short_if_paid_now
+        == short_count_if(row.invoice, invoice.total, simulation, 1, runs + 1, planned_pay)
+      and row.short_if_never_paid
+        == short_count_if(row.invoice, 0, simulation, 1, runs + 1, planned_pay)
+  }
+
+  // Being paid now never adds to the risk, and never being paid never lowers it.
+  claim every row in result.invoices {
+    row.short_if_paid_now <= result.short_runs <= row.short_if_never_paid
+  }
+
   pay = payslip(simulation.plan.pay.gross, simulation.plan.payroll_taxes)
   tally = count_in_parallel(simulation, runs, pay)
   day_count = simulation.calendar.day_count()
@@ -59,25 +101,76 @@ fn ChaseTally.new(plan: Plan) -> ChaseTally {
   ChaseTally { short_runs: 0, invoices: List.filled(plan.invoices.size, InvoiceTally {}) }
 }
 
+spec fn ChaseTally.counts_runs(
+  self,
+  simulation: Simulation,
+  first: Size,
+  end: Size,
+  pay: Payslip,
+) -> Bool {
+  @short_runs == short_run_count(simulation, first, end, pay)
+    and @invoices.size == simulation.plan.invoices.size
+    and every at, tally in @invoices {
+      total = simulation.plan.invoices[at].total
+      tally.short_if_paid_now == short_count_if(at, total, simulation, first, end, pay)
+        and tally.short_if_never_paid == short_count_if(at, 0, simulation, first, end, pay)
+        and tally.short_if_paid_now <= @short_runs <= tally.short_if_never_paid
+    }
+}
+
 fn count_in_parallel(simulation: Simulation, runs: RunCount, pay: Payslip) -> ChaseTally {
+  claim result.counts_runs(simulation, 1, runs + 1, pay)
+
   batches = parallel.filled_by(batch_count, batch => {
     count_runs(simulation, first_run_of(batch, runs), first_run_of(batch + 1, runs), pay)
   })
 
   var tally = ChaseTally(simulation.plan)
-  for later in batches { tally.merge(later) }
+  for batch, later in batches {
+    invariant tally.counts_runs(simulation, 1, first_run_of(batch, runs), pay)
+
+    prove later.counts_runs(
+      simulation,
+      first_run_of(batch, runs),
+      first_run_of(batch + 1, runs),
+      pay,
+    )
+    prove 1 <= first_run_of(batch, runs) <= first_run_of(batch + 1, runs)
+    tally.merge(later)
+  }
 
   tally
 }
 
 fn count_runs(simulation: Simulation, first: Size, end: Size, pay: Payslip) -> ChaseTally {
+  require first <= end
+  claim result.counts_runs(simulation, first, end, pay)
+
   var tally = ChaseTally(simulation.plan)
-  for number in first..end { tally.add(simulation.play(number), simulation.plan, pay) }
+  for number in first..end {
+    invariant tally.counts_runs(simulation, first, number, pay)
+
+    run = simulation.play(number)
+    proof outcomes_bound_the_risk(run, simulation.plan, pay)
+    tally.add(run, simulation.plan, pay)
+  }
 
   tally
 }
 
 fn ChaseTally.add(edit self, run: Run, plan: Plan, pay: Payslip) {
+  require @invoices.size == plan.invoices.size
+  claim @short_runs == old @short_runs + one_if(run.ledger.is_short(pay, plan.floor))
+  claim @invoices.size == plan.invoices.size and every at, open in plan.invoices {
+    before = (old @invoices)[at]
+    paid_now = WhatIf { invoice: at, paid_now: open.total }
+    never_paid = WhatIf { invoice: at, paid_now: 0 }
+    @invoices[at].short_if_paid_now
+        == before.short_if_paid_now + one_if(paid_now.is_short(run, pay, plan.floor))
+      and @invoices[at].short_if_never_paid
+        == before.short_if_never_paid + one_if(never_paid.is_short(run, pay, plan.floor))
+  }
+
   if run.ledger.falls_short(pay, plan.floor) { @short_runs += 1 }
   for at, open in plan.invoices {
     edit tally = @invoices[at]
@@ -90,6 +183,14 @@ fn ChaseTally.add(edit self, run: Run, plan: Plan, pay: Payslip) {
 }
 
 fn ChaseTally.merge(edit self, later: ChaseTally) {
+  require @invoices.size == later.invoices.size
+  claim @short_runs == old @short_runs + later.short_runs
+  claim @invoices.size == later.invoices.size and every at, more in later.invoices {
+    before = (old @invoices)[at]
+    @invoices[at].short_if_paid_now == before.short_if_paid_now + more.short_if_paid_now
+      and @invoices[at].short_if_never_paid == before.short_if_never_paid + more.short_if_never_paid
+  }
+
   @short_runs += later.short_runs
   for at, more in later.invoices {
     edit tally = @invoices[at]

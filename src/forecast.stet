@@ -68,7 +68,7 @@ spec fn dipping_run_count(simulation: Simulation, first: Size, end: Size, pay: P
 }
 
 // How many of them are short in either way. A run that's short in both counts once.
-spec fn short_run_count(simulation: Simulation, first: Size, end: Size, pay: Payslip) -> Int {
+pub spec fn short_run_count(simulation: Simulation, first: Size, end: Size, pay: Payslip) -> Int {
   range_list(first, end).count(
     run => played_ledger(simulation, run) is some(ledger)
       and ledger.is_short(pay, simulation.plan.floor)

@@ -1,8 +1,9 @@
 // Whether a run would be short if one open invoice were paid now, or never.
-import ./invoices { Invoice, is_receipt_for, received_for }
+import ./invoices { brings_in_at_most, Invoice, is_receipt_for, received_for }
 import ./ledger { Entry, Ledger }
 import ./money { Euros }
 import ./payroll { Payslip }
+import ./plan { Plan }
 import ./simulation { Run }
 
 // The plan's open invoice at position `invoice` brings in `paid_now` on the first day, after that
@@ -42,4 +43,42 @@ pub fn WhatIf.falls_short(self, run: Run, pay: Payslip, floor: Euros) -> Bool {
   }
 
   balance < floor or other_cash + @paid_now - run.ledger.still_owed.total(pay) < floor
+}
+
+// Being paid now is the best that can happen to an invoice, and never being paid is the worst.
+pub proof fn outcomes_bound_the_risk(run: Run, plan: Plan, pay: Payslip) {
+  require every at, open in plan.invoices {
+    brings_in_at_most(run.ledger.entries, run.invoices, at, open.total)
+  }
+
+  claim every at, open in plan.invoices {
+    if run.ledger.is_short(pay, plan.floor) {
+      WhatIf { invoice: at, paid_now: 0 }.is_short(run, pay, plan.floor)
+    } else {
+      not WhatIf { invoice: at, paid_now: open.total }.is_short(run, pay, plan.floor)
+    }
+  } by {
+    outcomes_bound_the_balances(run, at, open.total, pay)
+  }
+}
+
+proof fn outcomes_bound_the_balances(run: Run, invoice: Int, total: Euros, pay: Payslip) {
+  require brings_in_at_most(run.ledger.entries, run.invoices, invoice, total)
+  claim every count in 0..=run.ledger.entries.size {
+    WhatIf { invoice, paid_now: 0 }.balance_after(run, count, pay)
+      <= run.ledger.balance_after(count, pay)
+      <= WhatIf { invoice, paid_now: total }.balance_after(run, count, pay)
+  } by {
+    received_so_far(run, invoice, total, count)
+  }
+}
+
+// Nothing has come in while the first day's outgoings are still being posted.
+proof fn received_so_far(run: Run, invoice: Int, total: Euros, count: Int) {
+  require brings_in_at_most(run.ledger.entries, run.invoices, invoice, total)
+  require 0 <= count <= run.ledger.entries.size
+
+  spec received = received_for(run.ledger.entries[..count], run.invoices, invoice)
+  claim 0 <= received <= total
+  claim if count > 0 and is_first_day_outgoing(run.ledger.entries[count - 1]) { received == 0 }
 }
