@@ -41,7 +41,16 @@ pub fn parse(text: Str) -> Plan {
     check_client(plan, contract.client, "contract", contract.name)
   }
 
-  for contract in plan.contracts { check_not_expired(plan, contract) }
+  for at, contract in plan.contracts {
+    invariant every checked in plan.contracts[..at] {
+      if 0 < checked.chance_percent < 100 {
+        (checked.latest_start else checked.start) >= plan.start
+      }
+    }
+
+    check_not_expired(plan, contract)
+  }
+
   for invoice in plan.invoices {
     promise = invoice.promise else continue
     if promise_mistake(promise, invoice.total, plan.start) is some(mistake) {
