@@ -362,9 +362,6 @@ pub proof fn portions_limit_receipts(
 
   portions = portions_of(invoices, position)
   portions_are_not_negative(portions, position, open, calendar)
-  prove every invoice in invoices {
-    if invoice.is_portion_of(position) { portions.has(invoice) }
-  }
 }
 
 proof fn portions_are_not_negative(

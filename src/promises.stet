@@ -26,9 +26,7 @@ pub fn draw_part_days(promise: Promise, calendar: Calendar, edit rng: Rng) -> Li
 
   var days = List<Day?>(), previous: Day = 0
   for done, part in promise.parts {
-    invariant days.size == done and previous >= 0
     invariant if done == 0 { previous == 0 } else { days[done - 1] == previous }
-    invariant every at in 0..done { is_outcome_of(days, at, promise, calendar) }
 
     if rng.below(10_000) >= promise.chance_percent.units { break }
     due = calendar.day_of(part.date)

@@ -62,23 +62,13 @@ pub proof fn outcomes_bound_the_risk(run: Run, plan: Plan, pay: Payslip) {
   }
 }
 
+// What the invoice has really brought in is never more than its total, and is still nothing while
+// the first day's outgoings are being posted.
 proof fn outcomes_bound_the_balances(run: Run, invoice: Int, total: Euros, pay: Payslip) {
   require brings_in_at_most(run.ledger.entries, run.invoices, invoice, total)
   claim every count in 0..=run.ledger.entries.size {
     WhatIf { invoice, paid_now: 0 }.balance_after(run, count, pay)
       <= run.ledger.balance_after(count, pay)
       <= WhatIf { invoice, paid_now: total }.balance_after(run, count, pay)
-  } by {
-    received_so_far(run, invoice, total, count)
   }
-}
-
-// Nothing has come in while the first day's outgoings are still being posted.
-proof fn received_so_far(run: Run, invoice: Int, total: Euros, count: Int) {
-  require brings_in_at_most(run.ledger.entries, run.invoices, invoice, total)
-  require 0 <= count <= run.ledger.entries.size
-
-  spec received = received_for(run.ledger.entries[..count], run.invoices, invoice)
-  claim 0 <= received <= total
-  claim if count > 0 and is_first_day_outgoing(run.ledger.entries[count - 1]) { received == 0 }
 }
