@@ -10,8 +10,6 @@ import ./simulation { Run }
 // day's outgoings, and nothing else ever.
 pub data WhatIf { invoice: Int, paid_now: Euros }
 
-fn is_first_day_outgoing(entry: Entry) -> Bool { entry.day <= 0 and not entry.is_receipt() }
-
 // The balance once the first `count` entries have been posted, without anything from the invoice.
 spec fn WhatIf.other_cash(self, run: Run, count: Int, pay: Payslip) -> Euros {
   run.ledger.balance_after(count, pay)
@@ -19,7 +17,8 @@ spec fn WhatIf.other_cash(self, run: Run, count: Int, pay: Payslip) -> Euros {
 }
 
 spec fn WhatIf.balance_after(self, run: Run, count: Int, pay: Payslip) -> Euros {
-  has_come = count > 0 and not is_first_day_outgoing(run.ledger.entries[count - 1])
+  has_come = run.ledger.entries.get(count - 1) is some(last)
+    and (last.day > 0 or last.movement is :receipt(_, _))
   @other_cash(run, count, pay) + if has_come { @paid_now } else { 0 }
 }
 
@@ -44,6 +43,8 @@ pub fn WhatIf.falls_short(self, run: Run, pay: Payslip, floor: Euros) -> Bool {
 
   balance < floor or other_cash + @paid_now - run.ledger.still_owed.total(pay) < floor
 }
+
+fn is_first_day_outgoing(entry: Entry) -> Bool { entry.day <= 0 and not entry.is_receipt() }
 
 // Being paid now is the best that can happen to an invoice, and never being paid is the worst.
 pub proof fn outcomes_bound_the_risk(run: Run, plan: Plan, pay: Payslip) {
