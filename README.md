@@ -1,6 +1,6 @@
 # runway
 
-Shows when a one-person Estonian company might run short of cash, and what monthly pay it can sustain.
+Shows when a one-person Estonian company might run short of cash, what monthly pay it can sustain, and which clients to chase.
 
 You enter your open invoices, your clients' past payment delays, possible contracts, bills, and your own tax rates and dates. `runway` plays the coming months 10,000 times from a seed. In each *run*, work is won, done in the days that you have, billed, and paid late or never.
 
@@ -31,18 +31,56 @@ Give `replay` the same `--seed` and `--pay` as the forecast. The exit code is 0 
 
 The example's tax figures aren't advice. [NOTES.md](NOTES.md) lists what the simulation assumes.
 
+## Whom to chase
+
+    tmp/runway chase tmp/plan.jsonc
+
+`chase` has `forecast`'s options and exit codes, and plays the same runs:
+
+    Open invoices from 2027-01-11 to 2027-12-31, in euros (10,000 runs, seed 1)
+
+    At a monthly pay of 3,600.00 gross, 21.62% of runs are short.
+
+                                 Paid by,    Paid by,    Short if    Short if
+    Invoice   Client      Total  median      bad         paid now  never paid
+    2027-001  Idu OÜ   2,480.00  2027-02-16  unpaid        16.93%      42.78%
+    2026-031  Idu OÜ     930.00  unpaid      unpaid        18.52%      21.62%
+    2026-038  Tamm AS  5,208.00  2027-02-02  2027-03-15    21.62%      75.90%
+    2026-041  Tamm AS  3,720.00  2027-02-20  2027-04-15    21.62%      70.62%
+    2026-042  Kask OÜ  2,380.80  2027-01-15  2027-01-23    21.62%      48.32%
+
+"Paid by" is the first day by which the whole total is in, in at least 50% (median) or 95% (bad) of runs. It's `unpaid` if the forecast has no such day. "Short if" is the share of runs that are short if that invoice alone comes in full on the first day, after that day's outgoings, or never comes at all.
+
+Call from the top. The invoice that helps most if it's paid now comes first, and in a tie, the one that hurts most if it's lost.
+
+## What clients promise
+
+When a client says when it will pay, add that to its open invoice:
+
+    { "number": "2026-031", "client": "Idu OÜ", "total": 930.00, "due": "2026-10-15",
+      "promise": { "chance_percent": 80, "most_days_late": 7, "parts": [
+        { "date": "2027-01-25", "amount": 430 }, { "date": "2027-02-25", "amount": 370 }] } }
+
+The promise replaces the client's history for that invoice, however late it is. Each part is paid in full with `chance_percent` (100 if left out), and after a miss no later part is. A part comes up to `most_days_late` (0 if left out) after its date, and never before the previous one.
+
+Whatever the parts don't cover, here 130.00, is never paid, and the forecast names it under "Not counted". `replay` has a row for each part.
+
+Once a part has come, take it off both the promise and the total. A plan is refused if a part's last possible day has passed, or if a promise has no parts, a part of 0, a date that isn't after the previous one, or parts that exceed the total.
+
 ## What's proved
 
-These hold for every plan and seed, whenever the runs finish. Apart from the first, the proofs begin once the plan has been read. They stop at the figures, before they're printed.
+These hold for every plan and seed, whenever the runs finish. Apart from the first two, the proofs begin once the plan has been read. They stop at the figures, before they're printed.
 
 In reading a plan:
 - **No plan is accepted with an offer whose time has passed:** a contract that's neither at 0% nor at 100%, and had to start before the plan does. That other contracts are accepted, and that the first such offer is named, is only tested.
+- **No plan is accepted with a promise that has one of the five mistakes above.** That other plans are accepted, and that the message names the invoice, is only tested.
 
 In each run:
 - **Cash reconciles to the cent.** Each balance is the opening cash plus the run's entries so far, and money comes in only for an invoice.
 - **No bill, tax or month's pay is lost or doubled.** Each goes out once on each day of the forecast that it's due, and on no other, except that an overdue tax or one-off bill goes out on the first day. Bills and earlier taxes have your amounts, and VAT is that on the month's new invoices, less that on its bills and any credit. Working out the net pay and the payroll taxes from your rates is only tested.
 - **Every tax either goes out or is still owed at the end,** never both and never neither. That covers the taxes that you listed, the payroll taxes on each pay that's taken, and the run's VAT. A VAT credit that's left over lowers nothing.
-- **Each invoice is paid at most once,** in full. That its day follows the client's history is only tested, as is refusing an invoice number that you listed twice.
+- **Each invoice is paid at most once, and never brings in more than its total.** Without a promise, it's paid in full or not at all. That its day follows the client's history is only tested, as is refusing an invoice number that you listed twice.
+- **Each part of a promise is paid at most once, in full, and never before the previous one** or after a miss. It comes within its own days or on the previous part's day, and not before the start. At 100% none is missed, at 0% all are, and what isn't promised never comes. The odds in between, and those of each day, are only tested. So is that a promise changes no run's contracts or other invoices.
 - **Each contract is won at most once,** with its own price, monthly limit and end date, and a start and a size within its ranges. A start that has passed becomes the first day. One at 100% is always won, and one at 0% never is. The odds in between are only tested.
 - **Work is billed only after it's done, and just once.** An invoice for new work counts only days that were worked by its date, and its total is the price of that work plus the client's VAT. A fixed price waits for all its days, and no other work is left unbilled. That it's billed promptly, at the month's end or when a fixed price is finished, is only tested.
 - **No day is sold to two clients,** since the diary has room for one contract a day. No day is sold that you don't work, and no month passes your limit on days or a contract's.
@@ -53,10 +91,15 @@ In a forecast:
 - **So does closing below the floor once the taxes still owed are taken off.** The counts behind "Counting the taxes still owed" and each pay's risk are exactly the runs that are short in either way, each once.
 - **The advised pay is the highest tested one within your limit,** counting both ways to be short. The pays that your plan asks for are all tested, on every run, and no others are. That no pay is advised when the forecast has no pay day is only tested.
 
+In `chase`:
+- **Its count of short runs is the forecast's,** and each open invoice has one row.
+- **"Short if" counts exactly the runs that are short,** in either way, with that invoice's receipts taken out, and for "paid now", its total put in after the first day's outgoings.
+- **No "Short if paid now" is above the forecast's share of short runs, and no "Short if never paid" is below it.**
+
 ## What's only tested
 
-Besides what's named above, these are only tested: the cash ranges and medians, the worst run, picking the risky dates and the date when the risk passes your limit, reading plans and options, all the printed text (with the hint to raise `test_up_to`, and `replay`'s last line), the exit codes, and that a seed repeats.
+Besides what's named above, these are only tested: the cash ranges and medians, the worst run, picking the risky dates and the date when the risk passes your limit, `chase`'s "Paid by" days and the order of its rows, reading plans and options, all the printed text (with the hint to raise `test_up_to`, and `replay`'s last line), the exit codes, and that a seed repeats.
 
-Runs of random plans are compared with a separate day-by-day model of the contracts won, the diary, invoices, taxes, cash and advised pay, and forecasts with their runs played one at a time. The rest has examples that were worked out by hand, including one whole report whose runs are all alike and one whose runs differ.
+Runs of random plans are compared with a separate day-by-day model of the contracts won, the diary, invoices, promises, taxes, cash, advised pay and whom to chase, and forecasts with their runs played one at a time. The rest has examples that were worked out by hand, including one whole report whose runs are all alike and one whose runs differ.
 
 Overflow and indexes are checked at run time.
