@@ -1,12 +1,12 @@
 # Notes
 
 ## Open questions
-None.
+- May an interim invoice be sent before its share of the job is done? The ticket sends it on its `date`, but SPEC.md and rule 3 bill work only after it's done. The rule is kept, so an interim waits for its share (see Interim invoices). If you mean an advance, which is billed whatever has been done, rule 3 has to change.
 
 ## Rules that must always hold
 1. Cash reconciles to the cent: every balance is the opening cash, plus what came in, less what went out.
 2. Each invoice is paid at most once, and paying in parts counts as once. No invoice brings in more than its total. Each part is paid at most once, and never before the previous one.
-3. Work is billed only after it's done, and only once.
+3. Work is billed only after it's done, and only once. That goes for an interim invoice's share of a job too.
 4. No day is sold to two clients, and no day is sold that I don't work.
 5. Any dip below the floor counts as a shortfall, even if cash later recovers.
 6. The pay that I'm told I can take is the highest tested one within my limit, counting every run that dips or that can't cover its taxes still owed and keep the floor.
@@ -17,6 +17,8 @@ None.
 11. Every tax that I listed, or that a run gives rise to, either goes out in the forecast or is still owed at its end: never both, and never neither.
 12. With the same seed, adding or changing a promise changes no run's contracts or other invoices.
 13. No invoice's "Short if paid now" is above the forecast's share of short runs, and no "Short if never paid" is below it.
+14. Before VAT, a finished job's invoices add up to its fixed price, to the cent.
+15. An interim changes neither which contracts are won nor which days are worked.
 
 ## Other rules
 Payments
@@ -37,8 +39,15 @@ Work
 - In each month, the contracts book their earliest free days in the order listed. So days are kept for one that starts late in the month, if it's won and listed earlier.
 - A contract whose `start` has passed can begin from the forecast's first day, at its full chance, unless it's refused as out of date (see Plans).
 - A partial first month gets its share of each monthly limit on days, rounded down. So a retainer of one day a month gets none if the forecast starts on the 2nd.
-- Days that aren't done by `until` are lost, and an unfinished fixed price earns nothing. The report doesn't name won work that doesn't fit, and only `replay` shows it.
+- Days that aren't done by `until` are lost, and an unfinished fixed price earns nothing but an interim that's been sent. The report doesn't name won work that doesn't fit, and only `replay` shows it.
 - Days at a day rate that were worked before the start aren't billed. The owner enters them as an open invoice.
+
+Interim invoices
+- An interim is sent on its `date`, whatever the weekday, if its percent of the job's days are done by that evening. Otherwise it's sent on the day when they are. So 40% of 12 days needs 5.
+- The job's days are those that the run drew. Work before the plan's start isn't known, so it doesn't count toward the share.
+- If the job is finished by the day when the interim would be sent, there's just one invoice.
+- Its price is that percent of the fixed price, to the nearest cent, with half a cent going up. The final invoice is for the rest.
+- Each has its own VAT, terms and draw from the client's history. That's one more draw, so with the same seed, adding an interim can change when that job and those listed after it are paid.
 
 Bills, pay and taxes
 - Pay is a gross salary or board member's fee. A dividend and its tax can be entered as one-off bills.
@@ -72,4 +81,5 @@ Plans
 - A point in an amount is always a decimal point, so `1.200` means 1.20.
 - `forecast`, `chase` and `replay` refuse a contract whose chance is neither 0 nor 100, if its `latest_start` (or its `start`, if it has none) is before the plan's `start`. The message names the first such contract, and says to update its dates or make its chance 0 or 100.
 - They also refuse a promise that has no parts, a part of 0, a date that isn't after the previous one, parts that exceed the total, or a part whose last possible day is before the plan's `start`, even at a chance of 0. The message names the invoice.
+- They refuse an interim on work that's priced per day, at 0% or 100%, or dated before the plan's `start`, even if the contract's chance is 0. The message names the contract.
 - To keep sums exact and memory bounded, a plan is limited to amounts of a billion euros, spans of 36,500 days, 120 months and 10,000 pay steps, and a forecast to a million runs. A million runs of 120 months take about 3 GB.
