@@ -18,6 +18,7 @@ const promises_replay: Str = embed "../test/promises.replay"
 const promises_chase: Str = embed "../test/promises.chase"
 const lower_pay_chase: Str = embed "../test/lower_pay.chase"
 const first_day_chase: Str = embed "../test/first_day.chase"
+const interim_text: Str = embed "../test/interim.jsonc"
 
 fn with_tool(scene: fn()) {
   scenarios.run(main, autostart: false, files: [("certain", certain_text)], scene)
@@ -240,6 +241,49 @@ test "each command refuses a promise that's too large or out of date" with scena
         refusal = run_command("{command} plan")
         expect refusal.exit_code == 1 and refusal.stdout == ""
         expect refusal.stderr.starts_with("runway: invoice \"{number}\": ")
+      }
+    }
+  })
+}
+
+// A signed contract with an interim. `terms` has its price and its days.
+fn with_interim(
+  name: Str,
+  client: Str,
+  terms: Str,
+  date: Str,
+  percent: Str,
+  start: Str = "2027-02-01",
+) -> Text {
+  "\{\"name\": \"{name}\", \"client\": \"{client}\", \"chance_percent\": 100, {terms},"
+    + " \"start\": \"{start}\", \"interim\": \{\"date\": \"{date}\", \"percent\": {percent}}}"
+}
+
+fn interim_plan(months: Int, contracts: [Text]) -> Text {
+  interim_text
+    .replace(`"months": 4`, "\"months\": {months}")
+    .replace(`"contracts": []`, "\"contracts\": [{contracts.join(", ")}]")
+}
+
+fn warehouse(date: Str = "2027-03-14") -> Text {
+  with_interim("Warehouse", "Tamm", `"price": {"fixed": 12000.05}, "days": 29`, date, "50")
+}
+
+test "each command refuses an interim on a day rate, in the past or for 100%" with scenarios {
+  with_tool(() => {
+    day_rate = `"price": {"per_day": 400}, "days": 8`
+    fixed = `"price": {"fixed": 4000}, "days": 3`
+    helpdesk = with_interim("Helpdesk", "Koivu", day_rate, "2027-05-20", "25")
+    catalogue = with_interim("Catalogue", "Tamm", fixed, "2027-01-31", "20", start: "2026-12-01")
+    webshop = with_interim("Webshop", "Tamm", fixed, "2027-03-15", "100")
+    write_file("Helpdesk", interim_plan(4, [warehouse(), helpdesk]))
+    write_file("Catalogue", interim_plan(4, [warehouse(), catalogue]))
+    write_file("Webshop", interim_plan(4, [webshop, warehouse()]))
+    for name in ["Helpdesk", "Catalogue", "Webshop"] {
+      for command in ["forecast", "chase", "replay"] {
+        refusal = run_command("{command} {name}")
+        expect refusal.exit_code == 1 and refusal.stdout == ""
+        expect refusal.stderr.starts_with("runway: contract \"{name}\": ")
       }
     }
   })

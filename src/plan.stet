@@ -84,6 +84,9 @@ pub fn Promise.rest_of(self, total: Amount) -> Amount {
 
 pub type Price = per_day(Amount) | fixed(Amount)
 
+// plan_file checks that it suits its contract, so that its message can name that.
+pub data Interim { date: Date, percent: Percent }
+
 pub data Contract {
   name: Name,
   client: Name,
@@ -95,6 +98,7 @@ pub data Contract {
   most_days: WorkDays?,
   days_per_month: DaysPerMonth?,
   until: Date?,
+  interim: Interim? = none,
 }
   where start <= (latest_start else start), "latest_start is before start",
     start <= (until else start), "until is before start",

@@ -24,6 +24,14 @@ pub fn parse(text: Str) -> Plan {
     }
   }
 
+  claim if succeeds {
+    every contract in result.contracts {
+      if contract.interim is some(interim) {
+        contract.price is :fixed(_) and 0 < interim.percent < 100 and interim.date >= result.start
+      }
+    }
+  }
+
   // Comments become spaces, so an error's offset still fits the original text.
   plan = json.decode_strict<Plan>(json.make_strict(text, :text)) catch e {
     fail InvalidPlan { message: with_line_number(e, text) }
@@ -49,6 +57,12 @@ pub fn parse(text: Str) -> Plan {
     }
 
     check_not_expired(plan, contract)
+  }
+
+  for contract in plan.contracts {
+    if interim_mistake(contract, plan.start) is some(mistake) {
+      fail InvalidPlan { message: "contract \"{contract.name}\": {mistake}" }
+    }
   }
 
   for invoice in plan.invoices {
@@ -97,6 +111,18 @@ fn check_not_expired(plan: Plan, contract: Contract) {
         + " Update its dates, or make its chance_percent 0 or 100",
     }
   }
+}
+
+fn interim_mistake(contract: Contract, start: Date) -> Text? {
+  interim = try contract.interim
+  if contract.price is :per_day(_) { return "an interim is only for work at a fixed price" }
+  if not (0 < interim.percent < 100) {
+    return "its interim's percent must be above 0 and below 100"
+  }
+
+  if interim.date >= start { return none }
+  "its interim is dated {interim.date}, before the plan's start."
+    + " Update its date, or if the invoice was sent, remove the interim and take it off the price"
 }
 
 spec fn can_be_kept(promise: Promise, total: Amount, start: Date) -> Bool {

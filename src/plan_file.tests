@@ -97,6 +97,33 @@ test "a part may be overdue, as long as it can still come on the first day" {
       + " Update its date, or if it came, take it off the promise and the total"
 }
 
+// The example, with an interim after this text. The plan starts on 2027-01-11.
+fn interim_complaint(after: Str, date: Str, percent: Str) -> Text {
+  complaint(after, "{after} \"interim\": \{\"date\": \"{date}\", \"percent\": {percent}},")
+}
+
+test "an interim is only for a fixed price" {
+  expect interim_complaint(`"per_day": 480 },`, "2027-02-28", "40")
+    == `contract "Support": an interim is only for work at a fixed price`
+}
+
+test "an interim is for some of the price, to a hundredth of a percent" {
+  price = `"fixed": 15000 },`
+  expect interim_complaint(price, "2027-02-28", each("0.01", "99.99")) == "accepted"
+  expect interim_complaint(price, "2027-02-28", each("0", "100"))
+    == `contract "Warehouse system": its interim's percent must be above 0 and below 100`
+  expect interim_complaint(price, "2027-02-28", each("-1", "100.01", "33.333"))
+    .contains(`"contracts[1].interim.percent": must `)
+}
+
+test "an interim may be dated on any day from the plan's start" {
+  price = `"fixed": 7500 },`
+  expect interim_complaint(price, each("2027-01-11", "9999-12-31"), "40") == "accepted"
+  expect interim_complaint(price, "2027-01-10", "40")
+    == `contract "Prototype": its interim is dated 2027-01-10, before the plan's start.`
+      + " Update its date, or if the invoice was sent, remove the interim and take it off the price"
+}
+
 test "a mistake is refused with its line and its reason" {
   expect complaint(`never_paid"`, `never_payed"`)
     == `"clients[3]": line 51: never_payed isn't allowed here. Did you mean never_paid?`
