@@ -9,7 +9,7 @@ import ./payroll
 import ./plan { Bill, Plan, Promise }
 import ./random_plans { days_after, random_plan }
 import ./simulation { Run, Simulation }
-import ./work { Job }
+import ./work { InterimTerms, Job }
 
 fn model_dates(plan: Plan) -> List<Date> {
   plan.start.through(days_after(plan.start, 31 * plan.months))
@@ -38,6 +38,10 @@ fn model_jobs(plan: Plan, drawn: [Job]) -> List<Job> {
       last_day: contract.until.map(date => time.days_between(plan.start, date)),
       days: luck.days,
       days_per_month: contract.days_per_month,
+      interim: contract.interim.map(interim => InterimTerms {
+        day: time.days_between(plan.start, interim.date),
+        percent: interim.percent,
+      }),
     })
   }
 
@@ -74,13 +78,30 @@ data Sale { day: Int, client: Text, net: Int, vat: Int }
 fn model_sales(plan: Plan, run: Run) -> List<Sale> {
   var sales = List<Sale>()
   for at, job in run.jobs {
-    client = plan.client(plan.contracts[job.contract].client)
-    var unbilled = 0
+    contract = plan.contracts[job.contract]
+    client = plan.client(contract.client)
+    var unbilled = 0, unsent = contract.interim, billed_early = 0
     for day, date in model_dates(plan) {
       if run.diary[day] == at { unbilled += 1 }
       net = match job.price {
-        :fixed(price) if unbilled == job.days => price.units
-        :per_day(rate) if unbilled > 0 and falls_on(date, 31) => rate.units * unbilled
+        :fixed(price) if unbilled == job.days => {
+          unsent = none
+          unbilled = 0
+          price.units - billed_early
+        }
+        :fixed(price) => {
+          interim = unsent else continue
+          if date < interim.date or unbilled * 10_000 / job.days < interim.percent.units {
+            continue
+          }
+
+          unsent = none
+          billed_early = share(price.units, interim.percent)
+          billed_early
+        }
+        :per_day(rate) if unbilled > 0 and falls_on(date, 31) => {
+          rate.units * replace(edit unbilled, 0)
+        }
         else => continue
       }
 
@@ -90,8 +111,6 @@ fn model_sales(plan: Plan, run: Run) -> List<Sale> {
         net,
         vat: share(net, client.vat_percent else plan.vat.percent),
       })
-
-      unbilled = 0
     }
   }
 

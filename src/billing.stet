@@ -1,10 +1,13 @@
 // Turns the days in a diary into what clients are charged for them.
 import ./calendar { Day, Month }
-import ./money { Amount, Euros }
+import ./money { Amount, Euros, percent_of }
 import ./work { Job, days_sold }
 
 // Covers a job's days from `since` through `issued`, and is sent that evening. `net` has no VAT.
-pub data Charge { since: Day, issued: Day, days: Int, net: Euros }
+pub data Charge { since: Day, issued: Day, days: Int, net: Euros, stage: Stage? = none }
+
+// Only a fixed price that's split in two has stages.
+pub type Stage = interim | final
 
 pub spec fn is_for_work_done(charge: Charge, position: Int, diary: [Int?]) -> Bool {
   0 <= charge.since <= charge.issued < diary.size
@@ -50,10 +53,7 @@ pub fn charges_for(job: Job, position: Int, diary: [Int?], months: [Month]) -> L
 
   match job.price {
     :per_day(rate) => monthly_charges(rate, position, diary, months)
-    :fixed(price) => {
-      issued = finishing_day(job, position, diary) else return []
-      [Charge { since: 0, issued, days: job.days, net: price }]
-    }
+    :fixed(price) => fixed_charges(price, job, position, diary)
   }
 }
 
@@ -84,6 +84,39 @@ fn monthly_charges(rate: Amount, position: Int, diary: [Int?], months: [Month]) 
   }
 
   charges
+}
+
+fn fixed_charges(price: Amount, job: Job, position: Int, diary: [Int?]) -> List<Charge> {
+  finished = finishing_day(job, position, diary)
+  interim = interim_charge(price, job, position, diary)
+    else return [Charge { since: 0, issued: finished else return [], days: job.days, net: price }]
+
+  final = Charge {
+    since: interim.issued + 1,
+    issued: finished else return [interim],
+    days: job.days - interim.days,
+    net: price - interim.net,
+    stage: :final,
+  }
+
+  [interim, final]
+}
+
+// Work is billed only after it's done, so an interim waits past its day for its share of the job.
+// There's none if the job is finished by then.
+fn interim_charge(price: Amount, job: Job, position: Int, diary: [Int?]) -> Charge? {
+  terms = try job.interim
+  var done = 0
+  for day, sold in diary {
+    if sold == position { done += 1 }
+    if done == job.days { return none }
+    if day >= terms.day and done * 10_000 >= job.days * terms.percent.units {
+      net = percent_of(price, terms.percent)
+      return Charge { since: 0, issued: day, days: done, net, stage: :interim }
+    }
+  }
+
+  none
 }
 
 fn finishing_day(job: Job, position: Int, diary: [Int?]) -> Day? {

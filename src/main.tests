@@ -19,6 +19,11 @@ const promises_chase: Str = embed "../test/promises.chase"
 const lower_pay_chase: Str = embed "../test/lower_pay.chase"
 const first_day_chase: Str = embed "../test/first_day.chase"
 const interim_text: Str = embed "../test/interim.jsonc"
+const interim_forecast: Str = embed "../test/interim.forecast"
+const interim_replay: Str = embed "../test/interim.replay"
+const interim_chase: Str = embed "../test/interim.chase"
+const finished_early_replay: Str = embed "../test/finished_early.replay"
+const unfinished_replay: Str = embed "../test/unfinished.replay"
 
 fn with_tool(scene: fn()) {
   scenarios.run(main, autostart: false, files: [("certain", certain_text)], scene)
@@ -286,5 +291,65 @@ test "each command refuses an interim on a day rate, in the past or for 100%" wi
         expect refusal.stderr.starts_with("runway: contract \"{name}\": ")
       }
     }
+  })
+}
+
+test "an interim and a final each have their own row, VAT and receipt" with scenarios {
+  with_tool(() => {
+    write_file("plan", interim_plan(4, [warehouse()]))
+    expect run_command("replay plan") == CommandResult { stdout: interim_replay }
+    expect run_command("forecast plan --runs 20") == CommandResult { stdout: interim_forecast }
+  })
+}
+
+test "a job that's finished on or before its interim's date has one invoice" with scenarios {
+  with_tool(() => {
+    write_file("plan", interim_plan(2, [
+      with_interim("Audit", "Tamm", `"price": {"fixed": 3000}, "days": 5`, "2027-02-09", "40"),
+      with_interim("Report", "Koivu", `"price": {"fixed": 2000}, "days": 4`, "2027-06-15", "25"),
+      with_interim(
+        "Portal",
+        "Koivu",
+        `"price": {"fixed": 1000}, "days": 6`,
+        "2027-03-09",
+        "33.33",
+        start: "2027-03-01",
+      ),
+    ]))
+    expect run_command("replay plan") == CommandResult { stdout: finished_early_replay }
+  })
+}
+
+test "an interim that's been sent counts, though its job isn't finished" with scenarios {
+  with_tool(() => {
+    migration = `"price": {"fixed": 9000}, "days": 20, "days_per_month": 6`
+    archive = `"price": {"fixed": 5000}, "days": 10, "days_per_month": 4`
+    manual = `"price": {"fixed": 800}, "days": 6, "days_per_month": 2`
+    write_file("plan", interim_plan(2, [
+      with_interim("Migration", "Koivu", migration, "2027-03-01", "12.5"),
+      with_interim("Archive", "Tamm", archive, "2027-03-31", "60"),
+      with_interim("Manual", "Tamm", manual, "2027-04-01", "10"),
+    ]))
+    expect run_command("replay plan") == CommandResult { stdout: unfinished_replay }
+  })
+}
+
+test "chase counts an interim's money, and lists only the open invoices" with scenarios {
+  with_tool(() => {
+    invoices = `"invoices": [`
+      + `{"number": "7", "client": "Koivu", "total": 1500, "due": "2027-03-01"}, `
+      + `{"number": "8", "client": "Koivu", "total": 900, "due": "2027-01-20"}]`
+    plan = interim_plan(4, [warehouse()]).replace(`"cash": 7000`, "\"cash\": 4000, {invoices}")
+    write_file("plan", plan)
+    expect run_command("chase plan --runs 20") == CommandResult { stdout: interim_chase }
+  })
+}
+
+test "an interim whose share isn't done by its date is sent once it is" with scenarios {
+  with_tool(() => {
+    // February has 12 of the 29 days, and the 15th is on 3 March.
+    write_file("plan", interim_plan(4, [warehouse(date: "2027-02-28")]))
+    expect run_command("replay plan").stdout
+      .contains("Tamm: Warehouse, interim  2027-03-03  2027-03-17  2027-03-22  7,440.04\n")
   })
 }

@@ -3,8 +3,8 @@ import random { Rng }
 import time { Date }
 import ./money { Amount, Euros, Hundredths }
 import ./plan {
-  Availability, Bill, Client, Contract, DaysOff, OpenInvoice, Part, Pay, Plan, Promise, Repeat,
-  TaxOwed, Vat, Weekday,
+  Availability, Bill, Client, Contract, DaysOff, Interim, OpenInvoice, Part, Pay, Plan, Promise,
+  Repeat, TaxOwed, Vat, Weekday,
 }
 import ./samples { date, example_plan }
 
@@ -46,6 +46,12 @@ pub fn random_plan(seed: Int) -> Plan {
   for edit invoice in plan.invoices {
     if rng.chance(0.4) {
       invoice.promise = any_promise(invoice.total, plan.start, edit rng)
+    }
+  }
+
+  for edit contract in plan.contracts {
+    if contract.price is :fixed(_) and rng.chance(0.6) {
+      contract.interim = any_interim(plan.start, edit rng)
     }
   }
 
@@ -95,6 +101,12 @@ pub fn any_promise(total: Amount, start: Date, edit rng: Rng) -> Promise? {
 
   if parts.is_empty() { return none }
   Promise { chance_percent: Hundredths([0, 60, 90, 100][rng.below(4)]), most_days_late, parts }
+}
+
+// A round percent is often met exactly by the days that are done.
+pub fn any_interim(start: Date, edit rng: Rng) -> Interim {
+  hundredths = if rng.chance(0.5) { 2500 * rng.between(1, 3) } else { rng.between(1, 9999) }
+  Interim { date: days_after(start, rng.below(70)), percent: Hundredths.units(hundredths) }
 }
 
 fn any_contract(n: Int, edit rng: Rng) -> Contract {

@@ -1,6 +1,6 @@
 import ./payroll
-import ./plan { OpenInvoice, Part, Promise }
-import ./random_plans { any_promise, random_plan }
+import ./plan { Interim, OpenInvoice, Part, Promise }
+import ./random_plans { any_interim, any_promise, random_plan }
 import ./samples { certain_plan, date, example_plan, is_near }
 
 test "a run, worked out by hand" {
@@ -71,4 +71,32 @@ test "two promises and another invoice are paid independently of each other" {
   }
 
   expect outcomes.size == 8 and outcomes.all((_, count) => is_near(count, 500))
+}
+
+test "an interim changes neither which contracts are won nor which days are worked" (seed: Int) {
+  var plan = random_plan(seed), rng = random.new(seed)
+  for edit contract in plan.contracts { contract.interim = none }
+  before = Simulation(plan, seed).play(1)
+  for at in 0..plan.contracts.size {
+    if plan.contracts[at].price is :per_day(_) { continue }
+    plan.contracts[at].interim = any_interim(plan.start, edit rng)
+    after = Simulation(plan, seed).play(1)
+    expect after.jobs.map(job => Job { ..job, interim: none }) == before.jobs
+    expect after.diary == before.diary
+  }
+}
+
+test "an interim and its final are paid independently of each other" {
+  var plan = Plan { ..certain_plan(), invoices: [] }
+  plan.contracts.remove(0)
+  plan.contracts[0].interim = Interim { date: plan.start, percent: 25 }
+  plan.clients[1].never_paid = 1
+
+  simulation = Simulation(plan, 1)
+  var outcomes = Map<List<Bool>, Int>()
+  for run in 1..=4000 {
+    outcomes.increment(simulation.play(run).invoices.map(invoice => invoice.paid is none))
+  }
+
+  expect outcomes.size == 4 and outcomes.all((_, count) => is_near(count, 1000))
 }

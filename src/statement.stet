@@ -103,7 +103,12 @@ fn Statement.invoice_name(self, invoice: Invoice) -> Text {
     }
     :work(job, charge) => {
       contract = @plan.contracts[@run.jobs[job].contract]
-      "{contract.client}: {contract.name}, {charge.days.with_noun("day", "days")}"
+      name: Text = "{contract.client}: {contract.name}"
+      match charge.stage {
+        none => "{name}, {charge.days.with_noun("day", "days")}"
+        some(:interim) => "{name}, interim"
+        some(:final) => "{name}, final"
+      }
     }
   }
 }

@@ -2,6 +2,7 @@
 import random { Rng }
 import time { Date }
 import ./calendar { Calendar, Day, Month }
+import ./money { Percent }
 import ./plan { Availability, Contract, DaysPerMonth, Price, Weekday, WorkDays }
 
 // A contract that was won in one run, with its start and its size settled.
@@ -12,7 +13,10 @@ pub data Job {
   last_day: Day?,
   days: WorkDays,
   days_per_month: DaysPerMonth?,
+  interim: InterimTerms? = none,
 }
+
+pub data InterimTerms { day: Day, percent: Percent }
 
 // Luck settles only the start and the size, each within the contract's range.
 pub spec fn has_terms_of(job: Job, contract: Contract, calendar: Calendar) -> Bool {
@@ -59,6 +63,10 @@ pub fn win_jobs(contracts: [Contract], calendar: Calendar, edit rng: Rng) -> Lis
       last_day: contract.until.map(date => calendar.day_of(date)),
       days: rng.between(contract.days, contract.most_days else contract.days),
       days_per_month: contract.days_per_month,
+      interim: contract.interim.map(interim => InterimTerms {
+        day: calendar.day_of(interim.date),
+        percent: interim.percent,
+      }),
     })
   }
 
