@@ -1,6 +1,6 @@
 // Turns the days in a diary into what clients are charged for them.
 import ./calendar { Day, Month }
-import ./money { Amount, Euros, percent_of }
+import ./money { Amount, Euros, is_percent_of, percent_of }
 import ./work { Job, days_sold }
 
 // Covers a job's days from `since` through `issued`, and is sent that evening. `net` has no VAT.
@@ -14,11 +14,75 @@ pub spec fn is_for_work_done(charge: Charge, position: Int, diary: [Int?]) -> Bo
     and charge.days == days_sold(diary[charge.since..=charge.issued], position)
 }
 
-// A fixed price isn't earned until all the job's days are done.
-pub spec fn is_earned(charge: Charge, job: Job) -> Bool {
+// Apart from its interim, a fixed price isn't earned until all the job's days are done.
+pub spec fn is_earned(charge: Charge, job: Job, position: Int, diary: [Int?]) -> Bool {
   match job.price {
-    :per_day(rate) => charge.net == rate * charge.days
-    :fixed(price) => charge.net == price and charge.days == job.days
+    :per_day(rate) => charge.stage is none and charge.net == rate * charge.days
+    :fixed(price) => match charge.stage {
+      none => charge.net == price and charge.days == job.days
+      some(:interim) => job.interim is some(terms)
+        and is_percent_of(charge.net, price, terms.percent)
+        and may_send_interim(charge.issued, job, position, diary)
+      some(:final) => job.interim is some(terms)
+        and is_percent_of(price - charge.net, price, terms.percent)
+        and days_done_by(charge.issued, position, diary) == job.days
+    }
+  }
+}
+
+pub spec fn days_done_by(day: Day, position: Int, diary: [Int?]) -> Int {
+  if 0 <= day < diary.size { days_sold(diary[..=day], position) } else { 0 }
+}
+
+// Whether the interim's day has come and its share of the job is done, but the job isn't finished.
+pub spec fn may_send_interim(day: Day, job: Job, position: Int, diary: [Int?]) -> Bool {
+  done = days_done_by(day, position, diary)
+  job.interim is some(terms)
+    and terms.day <= day
+    and job.days * terms.percent.units <= done * 10_000
+    and done < job.days
+}
+
+// The interim comes first, and is never later than it has to be.
+pub spec fn sends_interim_promptly(
+  charges: [Charge],
+  job: Job,
+  position: Int,
+  diary: [Int?],
+) -> Bool {
+  every day in 0..diary.size {
+    if may_send_interim(day, job, position, diary) {
+      charges.first() is some(first) and first.stage == :interim and first.issued <= day
+    }
+  }
+}
+
+// Whether `billed` is at most `done / days` of the price, and half a cent for rounding.
+pub spec fn is_worked_for(billed: Euros, price: Euros, done: Int, days: Int) -> Bool {
+  2 * billed.units * days <= 2 * price.units * done + days
+}
+
+// The client is never billed for more of the price than has been worked for.
+pub spec fn is_never_ahead_of_work(
+  charges: [Charge],
+  price: Euros,
+  job: Job,
+  position: Int,
+  diary: [Int?],
+) -> Bool {
+  every at, charge in charges {
+    billed = charges[..=at].sum(each => each.net)
+    is_worked_for(billed, price, days_done_by(charge.issued, position, diary), job.days)
+  }
+}
+
+// `charges` are all of the job's. Once it's finished, they add up to its price.
+pub spec fn keeps_fixed_price(charges: [Charge], job: Job, position: Int, diary: [Int?]) -> Bool {
+  if job.price is :fixed(price) {
+    (if days_sold(diary, position) >= job.days { charges.sum(charge => charge.net) == price })
+      and is_never_ahead_of_work(charges, price, job, position, diary)
+      and sends_interim_promptly(charges, job, position, diary)
+      and charges.count(charge => charge.stage == :interim) <= 1
   }
 }
 
@@ -29,11 +93,12 @@ pub spec fn are_apart(charges: [Charge]) -> Bool {
   }
 }
 
-// The days that a job has a right to bill, once `worked` of them are done.
-pub spec fn billable_days(job: Job, worked: Int) -> Int {
+// Whether `billed` is all the days that a job has a right to bill, once `worked` of them are done.
+pub spec fn are_billable_days(billed: Int, job: Job, worked: Int) -> Bool {
   match job.price {
-    :per_day(_) => worked
-    :fixed(_) => if worked >= job.days { job.days } else { 0 }
+    :per_day(_) => billed == worked
+    :fixed(_) if worked >= job.days => billed == job.days
+    :fixed(_) => if job.interim is none { billed == 0 } else { billed <= worked }
   }
 }
 
@@ -45,10 +110,14 @@ pub spec fn end_together(months: [Month], diary: [Int?]) -> Bool {
 pub fn charges_for(job: Job, position: Int, diary: [Int?], months: [Month]) -> List<Charge> {
   claim every charge in result { is_for_work_done(charge, position, diary) }
   claim are_apart(result)
-  claim every charge in result { is_earned(charge, job) }
-  claim if job.price is :fixed(_) { result.size <= 1 }
+  claim every charge in result { is_earned(charge, job, position, diary) }
+  claim if job.price is :fixed(_) {
+    result.size <= if job.interim is none { 1 } else { 2 }
+  }
+
+  claim keeps_fixed_price(result, job, position, diary)
   claim if end_together(months, diary) {
-    result.sum(charge => charge.days) == billable_days(job, days_sold(diary, position))
+    are_billable_days(result.sum(charge => charge.days), job, days_sold(diary, position))
   }
 
   match job.price {
@@ -59,7 +128,9 @@ pub fn charges_for(job: Job, position: Int, diary: [Int?], months: [Month]) -> L
 
 fn monthly_charges(rate: Amount, position: Int, diary: [Int?], months: [Month]) -> List<Charge> {
   claim every charge in result {
-    is_for_work_done(charge, position, diary) and charge.net == rate * charge.days
+    is_for_work_done(charge, position, diary)
+      and charge.stage is none
+      and charge.net == rate * charge.days
   }
 
   claim are_apart(result)
@@ -105,6 +176,20 @@ fn fixed_charges(price: Amount, job: Job, position: Int, diary: [Int?]) -> List<
 // Work is billed only after it's done, so an interim waits past its day for its share of the job.
 // There's none if the job is finished by then.
 fn interim_charge(price: Amount, job: Job, position: Int, diary: [Int?]) -> Charge? {
+  claim if result is some(charge) {
+    charge.stage == :interim
+      and charge.since == 0
+      and is_for_work_done(charge, position, diary)
+      and may_send_interim(charge.issued, job, position, diary)
+      and job.interim is some(terms)
+      and is_percent_of(charge.net, price, terms.percent)
+      and is_worked_for(charge.net, price, charge.days, job.days)
+  }
+
+  claim every day in 0..(result?.issued else diary.size) {
+    not may_send_interim(day, job, position, diary)
+  }
+
   terms = try job.interim
   var done = 0
   for day, sold in diary {

@@ -1,6 +1,8 @@
 // The invoices of one run, and the money that they bring in.
 import random { Rng }
-import ./billing { Charge, billable_days, charges_for, is_earned, is_for_work_done }
+import ./billing {
+  Charge, are_billable_days, charges_for, is_earned, is_for_work_done, keeps_fixed_price,
+}
 import ./calendar { Calendar, Day }
 import ./lateness { draw_payment_day }
 import ./ledger { Entry }
@@ -80,7 +82,7 @@ pub spec fn bills_only_work_done(invoices: [Invoice], jobs: [Job], diary: [Int?]
   every invoice in invoices {
     if invoice.origin is :work(job, charge) {
       0 <= job < jobs.size
-        and is_earned(charge, jobs[job])
+        and is_earned(charge, jobs[job], job, diary)
         and is_for_work_done(charge, job, diary)
         and charge.issued <= (invoice.paid else charge.issued)
     }
@@ -107,7 +109,20 @@ pub spec fn days_billed(invoices: [Invoice], position: Int) -> Int {
 
 pub spec fn bills_all_work_done(invoices: [Invoice], jobs: [Job], diary: [Int?]) -> Bool {
   every position, job in jobs {
-    days_billed(invoices, position) == billable_days(job, days_sold(diary, position))
+    are_billable_days(days_billed(invoices, position), job, days_sold(diary, position))
+  }
+}
+
+pub spec fn charges_of(invoices: [Invoice], position: Int) -> [Charge] {
+  invoices.filter_map(invoice => match invoice.origin {
+    :work(job, charge) if job == position => some(charge)
+    else => none
+  })
+}
+
+pub spec fn keeps_fixed_prices(invoices: [Invoice], jobs: [Job], diary: [Int?]) -> Bool {
+  every position, job in jobs {
+    keeps_fixed_price(charges_of(invoices, position), job, position, diary)
   }
 }
 
@@ -139,7 +154,7 @@ pub fn draw_invoices(
 ) -> List<Invoice> {
   claim lists_open_once(result, plan.invoices, calendar)
   claim bills_only_work_done(result, jobs, diary) and bills_no_day_twice(result)
-  claim bills_on_clients_terms(result, jobs, plan)
+  claim bills_on_clients_terms(result, jobs, plan) and keeps_fixed_prices(result, jobs, diary)
   claim if diary.size == calendar.day_count() { bills_all_work_done(result, jobs, diary) }
 
   var invoices = draw_open_invoices(plan, calendar, edit rng)
@@ -155,6 +170,7 @@ pub fn draw_invoices(
       if invoice.origin is :work(done, _) { done < position }
     }
 
+    invariant keeps_fixed_prices(invoices, jobs[..position], diary)
     invariant bills_all_work_done(invoices, jobs[..position], diary)
       or diary.size != calendar.day_count()
 
@@ -254,6 +270,10 @@ fn draw_job_invoices(
 
   claim every other: Int {
     days_billed(result, other) == if other == job { charges.sum(charge => charge.days) } else { 0 }
+  }
+
+  claim every other: Int {
+    charges_of(result, other) == if other == job { charges } else { [] }
   }
 
   var invoices = List<Invoice>()

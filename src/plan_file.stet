@@ -25,11 +25,7 @@ pub fn parse(text: Str) -> Plan {
   }
 
   claim if succeeds {
-    every contract in result.contracts {
-      if contract.interim is some(interim) {
-        contract.price is :fixed(_) and 0 < interim.percent < 100 and interim.date >= result.start
-      }
-    }
+    every contract in result.contracts { suits_its_interim(contract, result.start) }
   }
 
   // Comments become spaces, so an error's offset still fits the original text.
@@ -113,7 +109,15 @@ fn check_not_expired(plan: Plan, contract: Contract) {
   }
 }
 
+spec fn suits_its_interim(contract: Contract, start: Date) -> Bool {
+  if contract.interim is some(interim) {
+    contract.price is :fixed(_) and 0 < interim.percent < 100 and interim.date >= start
+  }
+}
+
 fn interim_mistake(contract: Contract, start: Date) -> Text? {
+  claim (result is none) == suits_its_interim(contract, start)
+
   interim = try contract.interim
   if contract.price is :per_day(_) { return "an interim is only for work at a fixed price" }
   if not (0 < interim.percent < 100) {

@@ -4,8 +4,8 @@ import ./calendar { Calendar, Month }
 import ./dues { owes_as_planned, pays_as_planned, pays_vat, vat_owed }
 import ./invoices {
   Invoice, bills_all_work_done, bills_no_day_twice, bills_on_clients_terms, bills_only_work_done,
-  brings_in_at_most, portions_limit_receipts, received_for, draw_invoices, lists_open_once,
-  pays_each_once, receipts, receipts_add_up, receipts_match,
+  brings_in_at_most, portions_limit_receipts, received_for, draw_invoices, keeps_fixed_prices,
+  lists_open_once, pays_each_once, receipts, receipts_add_up, receipts_match,
 }
 import ./ledger { Entry, Ledger, StillOwed, is_outgoing }
 import ./money { Euros }
@@ -113,7 +113,11 @@ pub fn Simulation.play(self, number: Int) -> Run uses nothing {
   // No work is left unbilled, unless it's at a fixed price and isn't finished.
   claim bills_all_work_done(result.invoices, result.jobs, result.diary)
 
-  // Its invoice is for the price that was earned, and the VAT on that.
+  // A finished job's invoices add up to its fixed price. An interim is sent as soon as it may be,
+  // and never bills ahead of the work.
+  claim keeps_fixed_prices(result.invoices, result.jobs, result.diary)
+
+  // Each invoice is for the price that was earned, and the VAT on that.
   claim bills_on_clients_terms(result.invoices, result.jobs, @plan)
 
   // Only working days are sold, and only to a job that's under way.

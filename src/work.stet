@@ -26,6 +26,8 @@ pub spec fn has_terms_of(job: Job, contract: Contract, calendar: Calendar) -> Bo
     and job.first_day >= max(calendar.day_of(contract.start), 0)
     and job.first_day <= max(calendar.day_of(contract.latest_start else contract.start), 0)
     and job.last_day == contract.until.map(date => calendar.day_of(date))
+    and job.interim?.day == contract.interim.map(interim => calendar.day_of(interim.date))
+    and job.interim?.percent == contract.interim?.percent
 }
 
 // The jobs keep the plan's order, which is their priority, so no contract is won twice. One with no
