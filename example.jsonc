@@ -70,6 +70,12 @@
 
   // The contract that's listed first has first pick of each month's days. Prices are without VAT.
   // Work that's priced per day is billed at each month's end, and a fixed price when it's done.
+  //
+  // A fixed price may have one interim invoice: "interim": { "date": "2027-02-28", "percent": 40 }
+  // That share of the price is billed on the date, and the rest when the job is finished. If that
+  // share of the days isn't done by then, the interim waits until it is. A job that's finished
+  // first has just one invoice. Once you've sent the interim, remove it, take it off the price,
+  // and list it in invoices until it's paid.
   "contracts": [
     {
       "name": "Support", "client": "Kask OÜ", "chance_percent": 100,

@@ -102,6 +102,13 @@ fn interim_complaint(after: Str, date: Str, percent: Str) -> Text {
   complaint(after, "{after} \"interim\": \{\"date\": \"{date}\", \"percent\": {percent}},")
 }
 
+test "the interim in the example's comments can be added to its first fixed price" {
+  (_, some(rest)) = example_text.cut_text("one interim invoice: ") else panic("it's explained")
+  price = `"fixed": 15000 },`
+  plan = parse(example_text.replace(price, "{price} {rest.lines()[0]},"))
+  expect plan.contracts[1].interim?.percent == 40
+}
+
 test "an interim is only for a fixed price" {
   expect interim_complaint(`"per_day": 480 },`, "2027-02-28", "40")
     == `contract "Support": an interim is only for work at a fixed price`
@@ -143,8 +150,8 @@ test "a mistake is refused with its line and its reason" {
     == `line 64: "invoices[0].total": must have at most 2 digits after the point`
   expect complaint("930.00", "-1") == `line 64: "invoices[0].total": must be 0 to 1000000000`
   expect complaint(`"per_day": 480`, `"fixed": 480`)
-    == `line 74: "contracts[0]": until is only for work that's priced per day`
+    == `line 80: "contracts[0]": until is only for work that's priced per day`
   expect complaint(`"most_days": 20`, `"most_days": 2`)
-    == `line 94: "contracts[3]": most_days is less than days`
-  expect complaint("Desk", `\u001b`) == `line 110: "bills[0].name": can't have control characters`
+    == `line 100: "contracts[3]": most_days is less than days`
+  expect complaint("Desk", `\u001b`) == `line 116: "bills[0].name": can't have control characters`
 }
