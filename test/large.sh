@@ -25,9 +25,17 @@ cat > plan.jsonc << END
         {"date": "1930-01-01", "amount": 999999000}, {"date": "1931-01-01", "amount": &}, \
         {"date": "9999-12-31", "amount": 0.01}]}}')
   ],
-  "contracts": [$(repeat 100 '{"name": "&", "client": "&", "chance_percent": 80, "days": 36500, \
-    "price": {"per_day": '$most'}, "start": "0000-01-01", "latest_start": "2027-01-01", \
-    "days_per_month": 1}')],
+  "contracts": [
+    $(repeat 100 '{"name": "F&", "client": "&", "chance_percent": 100, "days": 10, \
+      "price": {"fixed": '$most'}, "start": "2027-01-01", \
+      "interim": {"date": "2027-01-01", "percent": 89.99}}')
+    $(repeat 100 '{"name": "U&", "client": "&", "chance_percent": 100, "days": 36500, \
+      "price": {"fixed": '$most'}, "start": "2036-01-01", "days_per_month": 1, \
+      "interim": {"date": "9999-12-31", "percent": 99.99}}')
+    $(repeat 100 '{"name": "&", "client": "&", "chance_percent": 80, "days": 36500, \
+      "price": {"per_day": '$most'}, "start": "0000-01-01", "latest_start": "2027-01-01", \
+      "days_per_month": 1}')
+  ],
   "bills": [$(repeat 10 '{"name": "&", "total": '$most', "due": "0000-01-01", "repeats": "weekly"}')]
 }
 END
@@ -41,6 +49,8 @@ grep -q '10,001 amounts tested' report
 
 # Add the printed entries up again, in cents.
 "$PROGRAM" replay plan.jsonc | tr -d ',.' | sed 's/  short$//' > replay
+[ "$(grep -c '^[0-9]*: F[0-9]* interim .* 179980000000$' replay)" = 100 ]
+[ "$(grep -c '^[0-9]*: F[0-9]* final .* 20020000000$' replay)" = 100 ]
 sed '1,/Opening cash/d' replay | awk -v cash="${most}00" -v most="${most}00" '
   /^2/ { cash += $(NF - 1); entries += 1; if (cash != $NF + 0) wrong = 1 }
   /^Opening/ { closes = (cash == $NF + 0 && $2 + $5 - $8 == cash) }
