@@ -67,13 +67,28 @@ Whatever the parts don't cover, here 130.00, is never paid, and the forecast nam
 
 Once a part has come, take it off both the promise and the total. A plan is refused if a part's last possible day has passed, or if a promise has no parts, a part of 0, a date that isn't after the previous one, or parts that exceed the total.
 
+## An interim invoice
+
+A fixed price is billed when the job is finished. If the client agrees to one invoice before that, add it to the contract:
+
+    { "name": "Warehouse system", "client": "Tamm AS", "chance_percent": 100,
+      "price": { "fixed": 15000 }, "start": "2027-01-11", "days": 25, "most_days": 40,
+      "interim": { "date": "2027-02-28", "percent": 40 } }
+
+The interim is for that percent of the price, which may have two decimals, and is sent on `date`, whatever the weekday. The final invoice is for the rest. Each has its own VAT, the client's terms and its own delay, and `replay` names them `interim` and `final`. An interim that's been sent counts even if the job isn't finished within the forecast.
+
+Work is billed only after it's done. So in a run where less than that share of the job's days is done by `date`, the interim waits until it is. If the job is finished by the day when the interim would be sent, there's just one invoice.
+
+Once you've sent the interim, remove it, take it off the price, and list it as an open invoice, with its VAT in `taxes_owed`. A plan is refused if an interim is dated before the plan's start, is for 0% or 100%, or is on work that's priced per day.
+
 ## What's proved
 
-These hold for every plan and seed, whenever the runs finish. Apart from the first two, the proofs begin once the plan has been read. They stop at the figures, before they're printed.
+These hold for every plan and seed, whenever the runs finish. Apart from the first three, the proofs begin once the plan has been read. They stop at the figures, before they're printed.
 
 In reading a plan:
 - **No plan is accepted with an offer whose time has passed:** a contract that's neither at 0% nor at 100%, and had to start before the plan does. That other contracts are accepted, and that the first such offer is named, is only tested.
 - **No plan is accepted with a promise that has one of the five mistakes above.** That other plans are accepted, and that the message names the invoice, is only tested.
+- **No plan is accepted with an interim that has one of the three mistakes above.** That other plans are accepted, and that the message names the contract, is only tested.
 
 In each run:
 - **Cash reconciles to the cent.** Each balance is the opening cash plus the run's entries so far, and money comes in only for an invoice.
@@ -81,8 +96,10 @@ In each run:
 - **Every tax either goes out or is still owed at the end,** never both and never neither. That covers the taxes that you listed, the payroll taxes on each pay that's taken, and the run's VAT. A VAT credit that's left over lowers nothing.
 - **Each invoice is paid at most once, and never brings in more than its total.** Without a promise, it's paid in full or not at all. That its day follows the client's history is only tested, as is refusing an invoice number that you listed twice.
 - **Each part of a promise is paid at most once, in full, and never before the previous one** or after a miss. It comes within its own days or on the previous part's day, and not before the start. At 100% none is missed, at 0% all are, and what isn't promised never comes. The odds in between, and those of each day, are only tested. So is that a promise changes no run's contracts or other invoices.
-- **Each contract is won at most once,** with its own price, monthly limit and end date, and a start and a size within its ranges. A start that has passed becomes the first day. One at 100% is always won, and one at 0% never is. The odds in between are only tested.
-- **Work is billed only after it's done, and just once.** An invoice for new work counts only days that were worked by its date, and its total is the price of that work plus the client's VAT. A fixed price waits for all its days, and no other work is left unbilled. That it's billed promptly, at the month's end or when a fixed price is finished, is only tested.
+- **Each contract is won at most once,** with its own price, monthly limit, end date and interim, and a start and a size within its ranges. A start that has passed becomes the first day. One at 100% is always won, and one at 0% never is. The odds in between are only tested.
+- **Work is billed only after it's done, and just once.** An invoice for new work counts only days that were worked by its date, and its total is the price of that work plus the client's VAT. Apart from its interim, a fixed price waits for all its days, and no other work is left unbilled. That it's billed promptly, at the month's end or when a fixed price is finished, is only tested.
+- **Before VAT, a finished job's invoices add up to its fixed price,** to the cent. What's been billed is never more than the share of the job that's done, beyond half a cent of rounding.
+- **An interim is sent once, for its percent of the price,** on the first day from its date when that share of the job is done and the job isn't finished. If the forecast has no such day, it isn't sent. That it has its own draw from the client's history, and that it changes neither which contracts are won nor which days are worked, is only tested.
 - **No day is sold to two clients,** since the diary has room for one contract a day. No day is sold that you don't work, and no month passes your limit on days or a contract's.
 - **Contracts get their days in the order that you list them.** One goes without a day that it could use only if it's finished, it's at its own monthly limit, or it and those before it have used up that day or your monthly limit. That it gets the earliest days is only tested.
 

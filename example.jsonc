@@ -75,7 +75,7 @@
   // That share of the price is billed on the date, and the rest when the job is finished. If that
   // share of the days isn't done by then, the interim waits until it is. A job that's finished
   // first has just one invoice. Once you've sent the interim, remove it, take it off the price,
-  // and list it in invoices until it's paid.
+  // and list it in invoices, with its VAT in taxes_owed.
   "contracts": [
     {
       "name": "Support", "client": "Kask OÜ", "chance_percent": 100,
