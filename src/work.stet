@@ -53,6 +53,7 @@ pub fn win_jobs(contracts: [Contract], calendar: Calendar, edit rng: Rng) -> Lis
 
   var jobs = List<Job>()
   for position, contract in contracts {
+    // The rule holds for the contracts so far.
     invariant are_won_from(jobs, contracts[..position], calendar)
 
     if rng.below(10_000) >= contract.chance_percent.units { continue }
