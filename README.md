@@ -77,35 +77,41 @@ A fixed price is billed when the job is finished. If the client agrees to one in
 
 The interim is for that percent of the price, which may have two decimals, and is sent on `date`, whatever the weekday. The final invoice is for the rest. Each has its own VAT, the client's terms and its own delay, and `replay` names them `interim` and `final`. An interim that's been sent counts even if the job isn't finished within the forecast.
 
-Work is billed only after it's done. So in a run where less than that share of the job's days is done by `date`, the interim waits until it is. If the job is finished by the day when the interim would be sent, there's just one invoice.
+Work is billed only after it's done. So in a run where less than that share of the job's days is done by `date`, the interim waits until it is. Work before the plan's start doesn't count: with 4 days left, a 50% interim waits for 2 of them, however much you've done already. If the job is finished by the day when the interim would be sent, there's just one invoice.
 
 Once you've sent the interim, remove it, take it off the price, and list it as an open invoice, with its VAT in `taxes_owed`. A plan is refused if an interim is dated before the plan's start, is for 0% or 100%, or is on work that's priced per day.
 
 ## What's proved
 
-These hold for every plan and seed, whenever the runs finish. Apart from the first three, the proofs begin once the plan has been read. They stop at the figures, before they're printed.
+These hold for every plan and seed, whenever the command finishes. They share four limits:
+- They're about the figures. Reading those from your file and options, and printing them, is only tested.
+- Working out the net pay and the payroll taxes from your rates is only tested. Every balance and risk, and the advised pay, depends on that.
+- The odds are only tested: how often a contract is won or a promise is kept, and whether and when an invoice is paid, going by its client's history. A risk is a share of the runs that were played, so another seed can change it and the advice.
+- They begin on the plan's first day. Earlier work isn't billed, earlier pay and recurring bills count as paid, and tax on earlier pay or invoices counts only if you list it in `taxes_owed`.
 
-In reading a plan:
-- **No plan is accepted with an offer whose time has passed:** a contract that's neither at 0% nor at 100%, and had to start before the plan does. That other contracts are accepted, and that the first such offer is named, is only tested.
-- **No plan is accepted with a promise that has one of the five mistakes above.** That other plans are accepted, and that the message names the invoice, is only tested.
-- **No plan is accepted with an interim that has one of the three mistakes above.** That other plans are accepted, and that the message names the contract, is only tested.
+A plan is always refused if it has:
+- **An offer whose time has passed:** a contract that's neither at 0% nor at 100%, and had to start before the plan does.
+- **A promise with a mistake** that's listed under [What clients promise](#what-clients-promise).
+- **An interim with a mistake** that's listed under [An interim invoice](#an-interim-invoice).
+
+That good plans are accepted, and that a refusal names the contract or invoice, is only tested.
 
 In each run:
 - **Cash reconciles to the cent.** Each balance is the opening cash plus the run's entries so far, and money comes in only for an invoice.
-- **No bill, tax or month's pay is lost or doubled.** Each goes out once on each day of the forecast that it's due, and on no other, except that an overdue tax or one-off bill goes out on the first day. Bills and earlier taxes have your amounts, and VAT is that on the month's new invoices, less that on its bills and any credit. Working out the net pay and the payroll taxes from your rates is only tested.
-- **Every tax either goes out or is still owed at the end,** never both and never neither. That covers the taxes that you listed, the payroll taxes on each pay that's taken, and the run's VAT. A VAT credit that's left over lowers nothing.
-- **Each invoice is paid at most once, and never brings in more than its total.** Without a promise, it's paid in full or not at all. That its day follows the client's history is only tested, as is refusing an invoice number that you listed twice.
-- **Each part of a promise is paid at most once, in full, and never before the previous one** or after a miss. It comes within its own days or on the previous part's day, and not before the start. At 100% none is missed, at 0% all are, and what isn't promised never comes. The odds in between, and those of each day, are only tested. So is that a promise changes no run's contracts or other invoices.
-- **Each contract is won at most once,** with its own price, monthly limit, end date and interim, and a start and a size within its ranges. A start that has passed becomes the first day. One at 100% is always won, and one at 0% never is. The odds in between are only tested.
+- **No bill, tax or month's pay is lost or doubled.** Each goes out once on each day of the forecast that it's due, and on no other, except that an overdue tax or one-off bill goes out on the first day. Bills and earlier taxes have your amounts, and VAT is that on the month's new invoices, less that on its bills and any credit.
+- **Every tax either goes out or is still owed at the end,** never both and never neither. That covers the taxes that you listed, the payroll taxes on each pay in the forecast, and the run's VAT. A VAT credit that's left over lowers nothing.
+- **Each invoice is paid at most once, and never brings in more than its total.** Without a promise, it's paid in full or not at all. Refusing an invoice number that you listed twice is only tested.
+- **Each part of a promise is paid at most once, in full, and never before the previous one** or after a miss. It comes between its date and `most_days_late` after, or with the previous part if that's later, and never before the start. At 100% none is missed, at 0% all are, and what isn't promised never comes. That a promise changes no run's contracts or other invoices is only tested.
+- **Each contract is won at most once,** with its own price, monthly limit, end date and interim, and a start and a size within its ranges. A start that has passed becomes the first day. One at 100% is always won, and one at 0% never is.
 - **Work is billed only after it's done, and just once.** An invoice for new work counts only days that were worked by its date, and its total is the price of that work plus the client's VAT. Apart from its interim, a fixed price waits for all its days, and no other work is left unbilled. That it's billed promptly, at the month's end or when a fixed price is finished, is only tested.
 - **Before VAT, a finished job's invoices add up to its fixed price,** to the cent. What's been billed is never more than the share of the job that's done, beyond half a cent of rounding.
-- **An interim is sent once, for its percent of the price,** on the first day from its date when that share of the job is done and the job isn't finished. If the forecast has no such day, it isn't sent. That it has its own draw from the client's history, and that it changes neither which contracts are won nor which days are worked, is only tested.
-- **No day is sold to two clients,** since the diary has room for one contract a day. No day is sold that you don't work, and no month passes your limit on days or a contract's.
-- **Contracts get their days in the order that you list them.** One goes without a day that it could use only if it's finished, it's at its own monthly limit, or it and those before it have used up that day or your monthly limit. That it gets the earliest days is only tested.
+- **An interim is sent once, for its percent of the price,** as soon as its date has come and that share of the job's days is done. The share is of the days that were left at the plan's start. It isn't sent if the job is finished by then, or the forecast ends first. That it changes neither which contracts are won nor which days are worked is only tested.
+- **No day is sold to two clients,** since the diary has room for one contract a day. No day is sold that you don't work, and no month passes your limit on days or a contract's. A partial first month has only its share of each limit, rounded down.
+- **Contracts get their days in the order that you list them.** A contract misses a working day within its dates only if it has all the days that it needs, it's at its own monthly limit, an earlier-listed one has that day, or it and the earlier ones have used up your monthly limit. That it gets the earliest days is only tested.
 
 In a forecast:
 - **Any dip below the floor makes a run short,** even if cash recovers that same day, and cash that's exactly at the floor doesn't. The counts behind "Cash dips below the floor" and each day's risk are exactly the runs that dip.
-- **So does closing below the floor once the taxes still owed are taken off.** The counts behind "Counting the taxes still owed" and each pay's risk are exactly the runs that are short in either way, each once.
+- **A run is also short if it closes below the floor once the taxes still owed are taken off.** The counts behind "Counting the taxes still owed" and each pay's risk are exactly the runs that are short in either way, each once.
 - **The advised pay is the highest tested one within your limit,** counting both ways to be short. The pays that your plan asks for are all tested, on every run, and no others are. That no pay is advised when the forecast has no pay day is only tested.
 
 In `chase`:
