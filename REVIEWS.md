@@ -33,3 +33,31 @@ These make it look worse:
 - The joint odds of two promises and an invoice, over a million runs. That a promise leaves the rest of a run alone, and an interim its work, over 100 runs each.
 - About 100 odd plans and options: number and date formats, repeated fields and names, comment marks inside names, other encodings and line ends, a file cut short or doubled, a link, a pipe and a full disk.
 - Large input. A million runs of 120 months take 31 s. `chase` takes 1 s for 200 open invoices, and 56 s for 2,000, which one person is unlikely to have.
+
+## 2027-01-08, a second review, at c27aa22
+
+I found no new bug. The slow case above is still open, and a long plan shows it at the default 10,000 runs too. Give the example 120 months, 30 more monthly bills, and Support for 15 days a month throughout: `forecast` takes 88 s with a `test_step` of 1, and 2 s with 100.
+
+### For the owner to decide
+These follow from README.md or NOTES.md too, and the numbers carry on from the list above. Each case changes the example, which has 21.62% of runs short and advises 3,300.
+
+These make the forecast look safer than it is, with no warning:
+
+11. **A plan that starts in mid-month can sell days that the month no longer has.** Say that Support's 5 January days are done by the 11th. Enter them as NOTES.md says: an open invoice of 2,976 due on 14 February, its VAT of 576 in `taxes_owed`, and 55 days left. `replay` bills 3 more January days, so a client who takes at most 5 pays for 8. The risk is 6.16%, and it advises 3,500. With Support's `start` moved to 1 February, it's 16.28% and 3,400. Like 6 and 8, this needs a way to say what's been done already.
+12. **A promise keeps its full chance as its days run out.** Promise all of 2026-038 for 2027-01-04, at 80% and up to 7 days late. Seven of its eight days have passed, yet it comes on the last in 80% of runs: 32.37% and 2,900. By the promise's own odds, the chance that's left is one in three: 57.62% and 2,600. An invoice without a promise does get riskier as it ages.
+13. **A short history counts as the worst that a client can do.** Tamm AS has paid six invoices, so none of its invoices is ever lost in a run. With `never_paid` 1, it's 44.55% and 2,400. Nor does an invoice that the report writes off count against its client. Adding 2026-031 to Idu OÜ's `never_paid` gives 25.39% and 3,200.
+14. **A slump can double the risk of the advised pay.** In my own model, with all clients slow or quick together, 3,300 is short in 10% of runs, against 4% with independent draws. If just each client's own invoices move together, it's 4.5%.
+
+These could mislead in other ways:
+
+15. **`chase` ranks nothing when cash is short on the first day,** which is when you'd most want to call. With `cash` 3,900, that day's tax takes it below the floor, so every "Short if" is 100.00%, even with `--pay 0`. The rows keep the plan's order, and "Call from the top" sends you to the 930 invoice before the 5,208 one.
+16. **A VAT credit that's left over isn't named.** Put every client at 0% VAT, as for work abroad, and add a bill with 1,200 of VAT. The year's credit of 2,148 appears nowhere: `forecast` and `replay` print the same as if no bill had any VAT.
+
+### What I tried
+- The draws, which the first review took as given. A separate model with its own random numbers played 200 plans, with promises, interims, leap years and extreme seeds. About 16,600 risks and cash percentiles agreed with `forecast` within sampling error.
+- The example on 300 seeds. Its risk ran from 19.91% to 21.88%, and every seed advised 3,300. No two of 900 runs from neighboring seeds were alike. One core, or another time zone and locale, gave the same report.
+- 20,000 plans with extreme amounts, dates in the years 0 and 9999, empty or doubled lists, or damaged text. Nothing panicked, and `forecast`, `chase` and `replay` always agreed on whether to refuse one.
+- About 65 slips by hand, to read the refusals. The line numbers were right. Two messages could puzzle you: an unclosed `/*` is told that JSON "doesn't allow comments", and `Kask OÜ` pasted with a no-break space "isn't among the clients", though it looks the same.
+- Two other gaps in NOTES.md, in my model: moving weekend receipts to Monday, and taking a day's receipts before its bills. Each moved the example's risk by half a point or less.
+- The 24 given cases, a plan replaced during a forecast, and the program piped into itself.
+- Large input. 1,200 past delays for a client, or 200 contracts over 120 months, take 2 s or less. A million runs of 120 months take 3.0 GB, as NOTES.md says.
