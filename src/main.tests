@@ -24,6 +24,7 @@ const interim_replay: Str = embed "../test/interim.replay"
 const interim_chase: Str = embed "../test/interim.chase"
 const finished_early_replay: Str = embed "../test/finished_early.replay"
 const unfinished_replay: Str = embed "../test/unfinished.replay"
+const late_promises_chase: Str = embed "../test/late_promises.chase"
 
 fn with_tool(scene: fn()) {
   scenarios.run(main, autostart: false, files: [("certain", certain_text)], scene)
@@ -351,5 +352,34 @@ test "an interim whose share isn't done by its date is sent once it is" with sce
     write_file("plan", interim_plan(4, [warehouse(date: "2027-02-28")]))
     expect run_command("replay plan").stdout
       .contains("Tamm: Warehouse, interim  2027-03-03  2027-03-17  2027-03-22  7,440.04\n")
+  })
+}
+
+// The plan that the interims use, from another day, and with these items in its list `field`.
+fn plan_from(start: Str, months: Int, field: Str, items: [Text]) -> Text {
+  interim_plan(months, items)
+    .replace(`"2027-02-01", "months"`, "\"{start}\", \"months\"")
+    .replace(`"contracts"`, "\"{field}\"")
+}
+
+fn invoice_promising(number: Int, total: Int, chance: Int, late: Int, dates: [Str]) -> Text {
+  parts = dates.map(date => "\{\"date\": \"{date}\", \"amount\": {total / dates.size}}")
+  "\{\"number\": \"{number}\", \"client\": \"Koivu\", \"total\": {total}, \"due\": \"2027-01-25\","
+    + " \"promise\": \{\"chance_percent\": {chance}, \"most_days_late\": {late},"
+    + " \"parts\": [{parts.join(", ")}]}}"
+}
+
+test "on the last of eight days, a promise at 90% is likely, but not one at 88%" with scenarios {
+  with_tool(() => {
+    write_file("plan", plan_from("2027-02-01", 1, "invoices", [
+      invoice_promising(31, 800, chance: 100, late: 7, dates: ["2027-01-25"]),
+      invoice_promising(32, 700, chance: 99, late: 7, dates: ["2027-01-25"]),
+      invoice_promising(33, 600, chance: 90, late: 7, dates: ["2027-01-25"]),
+      invoice_promising(34, 500, chance: 88, late: 7, dates: ["2027-01-25"]),
+      invoice_promising(35, 400, chance: 92, late: 7, dates: ["2027-01-25", "2027-01-26"]),
+      invoice_promising(36, 300, chance: 55, late: 1, dates: ["2027-02-01"]),
+      invoice_promising(37, 200, chance: 0, late: 7, dates: ["2027-01-25"]),
+    ]))
+    expect run_command("chase plan --runs 5000") == CommandResult { stdout: late_promises_chase }
   })
 }

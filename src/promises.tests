@@ -40,6 +40,10 @@ test "days before the start are left out, which neither favors the first day nor
   for day in 0..=2 { expect is_near(runs.count(days => days[0] == day), 1000) }
 }
 
+test "a promise at 80% with one of its eight days left is kept in a third of runs" {
+  expect is_near(draws(80, 7, [-7]).count(days => days[0] == 0), 1333)
+}
+
 test "a part that would overtake the one before it comes on that one's day" {
   // The first comes on day 3 in a quarter of runs, and then the second's days 1 and 2 become 3.
   runs = draws(100, 3, [0, 1])
