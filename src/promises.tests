@@ -44,6 +44,23 @@ test "a promise at 80% with one of its eight days left is kept in a third of run
   expect is_near(draws(80, 7, [-7]).count(days => days[0] == 0), 1333)
 }
 
+test "a plan that starts later gives a promise the odds of the runs that were still waiting" {
+  chance: Percent = each(0, 20, 55.55, 90, 100)
+  most_days_late = each(1, 3, 7)
+  days_passed = each(0..=most_days_late)
+  gap = each(1, 20)
+  waiting = draws(chance, most_days_late, [0, gap])
+    .filter(days => not (days[0] is some(day) and day < days_passed))
+  updated = draws(chance, most_days_late, [-days_passed, gap - days_passed])
+
+  // Both are samples, so the margin is over four standard deviations of their difference.
+  for part in 0..2 {
+    expected = updated.count(days => days[part] is not none) * waiting.size / updated.size
+    paid = waiting.count(days => days[part] is not none)
+    expect (paid - expected).abs() < 3 * waiting.size.isqrt()
+  }
+}
+
 test "a part that would overtake the one before it comes on that one's day" {
   // The first comes on day 3 in a quarter of runs, and then the second's days 1 and 2 become 3.
   runs = draws(100, 3, [0, 1])
