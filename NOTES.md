@@ -19,6 +19,7 @@
 13. No invoice's "Short if paid now" is above the forecast's share of short runs, and no "Short if never paid" is below it.
 14. Before VAT, a finished job's invoices add up to its fixed price, to the cent.
 15. An interim changes neither which contracts are won nor which days are worked.
+16. A promise's chance never rises as its days pass, and 0% and 100% stay certain.
 
 ## Other rules
 Payments
@@ -30,7 +31,7 @@ Payments
 
 Promises
 - A promise replaces the client's history for that invoice alone, which is never written off as too late. It changes no VAT.
-- Each part is paid in full with `chance_percent` (100 if left out), or else missed. After a miss, no later part is paid. So at 80%, the second part comes in 64% of runs.
+- Each part is paid in full with `chance_percent` (100 if left out), or else missed. After a miss, no later part is paid. So at 80%, the second part comes in 64% of runs, or in fewer once the first is late (see README.md).
 - A paid part draws its day evenly from its date to `most_days_late` (0 if left out) days after, leaving out days before the plan's start. If the previous part comes later than that, both come on the previous part's day.
 - Whatever the parts don't cover is never paid. "Not counted" names it, in the invoices' order, but doesn't name a part that has no chance or comes after the end.
 - In `replay`, each part has its own row and receipt, with the part's date and amount. Any rest follows as `not promised`, with the invoice's due date.

@@ -63,6 +63,8 @@ When a client says when it will pay, add that to its open invoice:
 
 The promise replaces the client's history for that invoice, however late it is. Each part is paid in full with `chance_percent` (100 if left out), and after a miss no later part is. A part comes up to `most_days_late` (0 if left out) after its date, and never before the previous one.
 
+Once the first listed part is late, its chance falls to `p × s / (p × s + 1 − p)`, where `p` is the promise's chance and `s` is the share of that part's possible days that are on or after the plan's start. So 80% becomes a third on the last of eight days. Later parts keep `p`.
+
 Whatever the parts don't cover, here 130.00, is never paid, and the forecast names it under "Not counted". `replay` has a row for each part.
 
 Once a part has come, take it off both the promise and the total. A plan is refused if a part's last possible day has passed, or if a promise has no parts, a part of 0, a date that isn't after the previous one, or parts that exceed the total.
@@ -102,6 +104,7 @@ In each run:
 - **Every tax either goes out or is still owed at the end,** never both and never neither. That covers the taxes that you listed, the payroll taxes on each pay in the forecast, and the run's VAT. A VAT credit that's left over lowers nothing.
 - **Each invoice is paid at most once, and never brings in more than its total.** Without a promise, it's paid in full or not at all. Refusing an invoice number that you listed twice is only tested.
 - **Each part of a promise is paid at most once, in full, and never before the previous one** or after a miss. It comes between its date and `most_days_late` after, or with the previous part if that's later, and never before the start. At 100% none is missed, at 0% all are, and what isn't promised never comes. That a promise changes no run's contracts or other invoices is only tested.
+- **A promise's chance never rises as its days pass,** and 0% and 100% stay certain. It follows the formula above. Counting the days that have passed, and drawing by that chance, is only tested.
 - **Each contract is won at most once,** with its own price, monthly limit, end date and interim, and a start and a size within its ranges. A start that has passed becomes the first day. One at 100% is always won, and one at 0% never is.
 - **Work is billed only after it's done, and just once.** An invoice for new work counts only days that were worked by its date, and its total is the price of that work plus the client's VAT. Apart from its interim, a fixed price waits for all its days, and no other work is left unbilled. That it's billed promptly, at the month's end or when a fixed price is finished, is only tested.
 - **Before VAT, a finished job's invoices add up to its fixed price,** to the cent. What's been billed is never more than the share of the job that's done, beyond half a cent of rounding.
