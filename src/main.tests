@@ -25,6 +25,8 @@ const interim_chase: Str = embed "../test/interim.chase"
 const finished_early_replay: Str = embed "../test/finished_early.replay"
 const unfinished_replay: Str = embed "../test/unfinished.replay"
 const late_promises_chase: Str = embed "../test/late_promises.chase"
+const two_reminders_forecast: Str = embed "../test/two_reminders.forecast"
+const no_reminder_forecast: Str = embed "../test/no_reminder.forecast"
 
 fn with_tool(scene: fn()) {
   scenarios.run(main, autostart: false, files: [("certain", certain_text)], scene)
@@ -381,5 +383,30 @@ test "on the last of eight days, a promise at 90% is likely, but not one at 88%"
       invoice_promising(37, 200, chance: 0, late: 7, dates: ["2027-01-25"]),
     ]))
     expect run_command("chase plan --runs 5000") == CommandResult { stdout: late_promises_chase }
+  })
+}
+
+// Two months with pay on the 5th, whose taxes are due on the 10th of the next month.
+fn paid_on_the_5th(start: Str, tax_owed: Str, invoices: [Text]) -> Text {
+  plan_from(start, 2, "invoices", invoices)
+    .replace(`"day": 27`, `"day": 5`)
+    .replace(`"taxes_owed": []`, "\"taxes_owed\": [{tax_owed}]")
+}
+
+test "a forecast names each earlier pay whose taxes aren't listed" with scenarios {
+  with_tool(() => {
+    vat = `{"name": "January VAT", "amount": 400, "due": "2027-02-20"}`
+    invoice = `{"number": "41", "client": "Koivu", "total": 900, "due": "2027-01-15"}`
+    write_file("plan", paid_on_the_5th("2027-02-10", vat, [invoice]))
+    expect run_command("forecast plan --runs 20")
+      == CommandResult { stdout: two_reminders_forecast }
+  })
+}
+
+test "there's no reminder of listed taxes, or of a pay on the first day" with scenarios {
+  with_tool(() => {
+    taxes = `{"name": "January payroll taxes", "amount": 1000, "due": "2027-02-10"}`
+    write_file("plan", paid_on_the_5th("2027-02-05", taxes, []).replace("7000", "9000"))
+    expect run_command("forecast plan --runs 20") == CommandResult { stdout: no_reminder_forecast }
   })
 }
