@@ -1,8 +1,10 @@
+import random
+import time { Date }
 import ./forecast { DayRisk, LowPoint, MonthOutlook, Range, make_forecast }
 import ./money { Euros, Percent }
 import ./pay_trials { PayTrial }
 import ./plan { Bill, TaxOwed }
-import ./random_plans { random_plan }
+import ./random_plans { days_after, random_plan }
 import ./samples { certain_plan, date, example_plan }
 
 const expected_varied_report: Str = embed "../test/varied.forecast"
@@ -107,6 +109,46 @@ test "a risky date names all that's due on it" {
   plan.taxes_owed.push(TaxOwed { name: "Land tax", amount: 1, due })
   plan.bills.push(Bill { name: "Stamps", total: 1, due, repeats: :once, until: none })
   expect report_on(plan).contains("2027-03-20     100.00%  Land tax, Stamps, VAT if owed\n")
+}
+
+fn dates_of(movement: Movement, plan: Plan) -> List<Date> {
+  simulation = Simulation(plan, 1)
+  simulation.fixed_entries
+    .filter(entry => entry.movement == movement)
+    .map(entry => simulation.calendar.dates[entry.day])
+}
+
+test "starting a plan later drops no unpaid payroll tax without naming it" (seed: Int) {
+  var rng = random.new(seed)
+  var plan = Plan { ..certain_plan(), start: date("2027-09-01"), months: 8, invoices: [] }
+  days = [1, 10, 11, 29, 30, 31]
+  plan.pay.day = days[rng.below(days.size)]
+  plan.pay.gross = Euros(1000 * rng.below(2))
+  plan.payroll_taxes.due_day = days[rng.below(days.size)]
+  pay_dates = dates_of(:net_pay, plan)
+  due_dates = dates_of(:payroll_taxes, plan)
+
+  // Each tax is listed on its date, or a day off.
+  plan.taxes_owed = due_dates.map(due => TaxOwed {
+    name: "Tax",
+    amount: 0,
+    due: days_after(due, rng.between(-1, 1)),
+  })
+
+  plan.months = rng.between(1, 2)
+  month = days_after(date("2027-12-01"), rng.below(122))
+  for day in days {
+    plan.start = month.with_day(day)
+    var expected = ""
+    for at, due in due_dates {
+      paid = pay_dates[at]
+      if paid < plan.start <= due and plan.taxes_owed[at].due != due {
+        expected += "- Payroll taxes on any pay of {paid}: nothing in taxes_owed is due on {due}.\n"
+      }
+    }
+
+    expect report_on(plan).ends_with("apart from the taxes still owed.\n{expected}")
+  }
 }
 
 // A made-up forecast for the certain plan's months. No two of its columns are alike, so a figure
