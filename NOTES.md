@@ -69,6 +69,7 @@ The report
 - The planned pay and `test_up_to` are always tested, even if they aren't on a step.
 - If the advised pay is `test_up_to` or more, the report says to raise that. It says that nothing higher was tested, or if the planned pay is higher, nothing between the two.
 - If no pay day falls in the forecast, the report says so, and neither advises nor lists any pay.
+- The reminder of earlier payroll taxes leaves out a pay if either of its dates is outside the years 0 to 9999.
 - `replay` ends with the closing cash less the taxes still owed, marked `short` only if that result is below the floor.
 
 Whom to chase

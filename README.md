@@ -31,6 +31,14 @@ Give `replay` the same `--seed` and `--pay` as the forecast. The exit code is 0 
 
 The example's tax figures aren't advice. [NOTES.md](NOTES.md) lists what the simulation assumes.
 
+## Starting in mid-month
+
+Taxes on pay that you took before the plan's start count only if they're in `taxes_owed`. So "Not counted" reminds you of each earlier pay day whose taxes are due on or after the start:
+
+    - Payroll taxes on any pay of 2027-01-10: nothing in taxes_owed is due on 2027-02-10.
+
+This goes by the date alone, and changes no figure. Anything in `taxes_owed` that's due on that very date silences it, whatever its name or amount. You still get it if you took no pay, paid the taxes early or listed them under another date.
+
 ## Whom to chase
 
     tmp/runway chase tmp/plan.jsonc
@@ -124,7 +132,7 @@ In `chase`:
 
 ## What's only tested
 
-Besides what's named above, these are only tested: the cash ranges and medians, the worst run, picking the risky dates and the date when the risk passes your limit, `chase`'s "Paid by" days and the order of its rows, reading plans and options, all the printed text (with the hint to raise `test_up_to`, and `replay`'s last line), the exit codes, and that a seed repeats.
+Besides what's named above, these are only tested: the cash ranges and medians, the worst run, picking the risky dates and the date when the risk passes your limit, `chase`'s "Paid by" days and the order of its rows, reading plans and options, all the printed text (with the hint to raise `test_up_to`, the reminder of earlier payroll taxes, and `replay`'s last line), the exit codes, and that a seed repeats.
 
 Runs of random plans are compared with a separate day-by-day model of the contracts won, the diary, invoices, promises, taxes, cash, advised pay and whom to chase, and forecasts with their runs played one at a time. The rest has examples that were worked out by hand, including one whole report whose runs are all alike and one whose runs differ.
 

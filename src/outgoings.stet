@@ -149,6 +149,19 @@ fn payslip_entries(plan: Plan, calendar: Calendar, month: Month) -> List<Entry> 
   entries
 }
 
+pub data EarlierPay { paid: Date, taxes_due: Date }
+
+// The pay days before the start whose taxes are yet to fall due, earliest first. No run pays those
+// taxes unless they're in taxes_owed.
+pub fn earlier_pays_with_taxes_to_come(plan: Plan) -> List<EarlierPay> {
+  // Taxes are due in the month after their pay, so no month before the last can have any to come.
+  [-1, 0].filter_map(months => {
+    paid = (try plan.start.plus_months(months)).with_day(plan.pay.day)
+    taxes_due = (try paid.plus_months(1)).with_day(plan.payroll_taxes.due_day)
+    if paid < plan.start <= taxes_due { EarlierPay { paid, taxes_due } } else { none }
+  })
+}
+
 // A single debt that's overdue is paid on the first day.
 fn day_to_settle(due: Date, calendar: Calendar) -> Day? {
   claim if result is some(day) { calendar.covers(day) }

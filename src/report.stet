@@ -5,6 +5,7 @@ import ./forecast { Forecast }
 import ./lateness
 import ./ledger { Movement }
 import ./money { Amount, Hundredths, show }
+import ./outgoings { earlier_pays_with_taxes_to_come }
 import ./pay_trials { allowed_short_runs }
 import ./payroll { payslip }
 import ./plan { OpenInvoice, Plan }
@@ -165,6 +166,12 @@ fn Report.pay_trials(self) -> Text {
 fn Report.omissions(self) -> Text {
   calendar = @simulation.calendar
   var text = "Not counted\n- Money that moves after {calendar.last_date()}, apart from the taxes still owed.\n"
+  for pay in earlier_pays_with_taxes_to_come(@plan) {
+    if @plan.taxes_owed.any(tax => tax.due == pay.taxes_due) { continue }
+    reason = "nothing in taxes_owed is due on {pay.taxes_due}"
+    text.add("- Payroll taxes on any pay of {pay.paid}: {reason}.\n")
+  }
+
   for invoice in @plan.invoices {
     reason = @reason_not_counted(invoice) else continue
     text.add("- Invoice {invoice.number} for {show(invoice.total)}: {reason}.\n")

@@ -31,4 +31,5 @@ Monthly pay (7 amounts tested on the same runs)
 
 Not counted
 - Money that moves after 2027-04-30, apart from the taxes still owed.
+- Payroll taxes on any pay of 2027-01-31: nothing in taxes_owed is due on 2027-02-10.
 - Invoice 3 for 99.99: Tamm has never paid this late.

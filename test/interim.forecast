@@ -28,3 +28,4 @@ Monthly pay (9 amounts tested on the same runs)
 
 Not counted
 - Money that moves after 2027-05-31, apart from the taxes still owed.
+- Payroll taxes on any pay of 2027-01-27: nothing in taxes_owed is due on 2027-02-10.

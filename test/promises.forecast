@@ -29,5 +29,6 @@ Monthly pay (9 amounts tested on the same runs)
 
 Not counted
 - Money that moves after 2027-03-31, apart from the taxes still owed.
+- Payroll taxes on any pay of 2027-01-31: nothing in taxes_owed is due on 2027-02-10.
 - Invoice 12 for 2,000.00: 149.50 of it isn't promised.
 - Invoice 13 for 299.99: Kask has never paid this late.

@@ -26,3 +26,4 @@ Monthly pay (4 amounts tested on the same runs)
 
 Not counted
 - Money that moves after 2027-02-28, apart from the taxes still owed.
+- Payroll taxes on any pay of 2027-01-15: nothing in taxes_owed is due on 2027-02-10.
