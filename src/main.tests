@@ -410,3 +410,38 @@ test "there's no reminder of listed taxes, or of a pay on the first day" with sc
     expect run_command("forecast plan --runs 20") == CommandResult { stdout: no_reminder_forecast }
   })
 }
+
+// Signed work at a day rate. `terms` has its days and its limits.
+fn at_day_rate(name: Str, client: Str, rate: Int, terms: Str, start: Str = "2027-01-01") -> Text {
+  "\{\"name\": \"{name}\", \"client\": \"{client}\", \"chance_percent\": 100,"
+    + " \"price\": \{\"per_day\": {rate}}, \"start\": \"{start}\", {terms}}"
+}
+
+// Two months of five-day weeks. `limit` has the owner's own monthly limit.
+fn full_weeks_from(start: Str, limit: Str, contracts: [Text]) -> Text {
+  plan_from(start, 2, "contracts", contracts)
+    .replace(`"wed"], "days_per_month": 12`, "\"wed\", \"thu\", \"fri\"], {limit}")
+}
+
+fn three_jobs(support_done: Int, audit_done: Int) -> List<Text> {
+  support = "\"days\": 55, \"days_per_month\": 5, \"done_this_month\": {support_done}"
+  audit = "\"days\": 20, \"days_per_month\": 4, \"done_this_month\": {audit_done}"
+  [
+    at_day_rate("Support", "Tamm", 480, support),
+    at_day_rate("Audit", "Koivu", 500, audit),
+    at_day_rate("Webshop", "Tamm", 400, `"days": 30`),
+  ]
+}
+
+test "each command refuses more days done than the month has had" with scenarios {
+  with_tool(() => {
+    limit = `"days_per_month": 16, "done_this_month": 10`
+    contracts = three_jobs(support_done: 0, audit_done: 11)
+    write_file("plan", full_weeks_from("2027-01-11", limit, contracts))
+    for command in ["forecast", "chase", "replay"] {
+      refusal = run_command("{command} plan")
+      expect refusal.exit_code == 1 and refusal.stdout == ""
+      expect refusal.stderr.starts_with(`runway: contract "Audit": `)
+    }
+  })
+}

@@ -16,6 +16,9 @@ pub type WorkDays = Int where 1 <= it <= 36_500
 
 pub type DaysPerMonth = Int where 0 <= it <= 31
 
+// plan_file checks the upper limit, so that its message can name the contract.
+pub type DoneThisMonth = Int where it >= 0
+
 pub data Plan is Json {
   start: Date,
   months: MonthCount,
@@ -47,6 +50,7 @@ pub type Weekday = mon | tue | wed | thu | fri | sat | sun
 pub data Availability {
   weekdays: List<Weekday>,
   days_per_month: DaysPerMonth,
+  done_this_month: DoneThisMonth? = none,
   days_off: List<DaysOff> = [],
 }
 
@@ -97,6 +101,7 @@ pub data Contract {
   days: WorkDays,
   most_days: WorkDays?,
   days_per_month: DaysPerMonth?,
+  done_this_month: DoneThisMonth? = none,
   until: Date?,
   interim: Interim? = none,
 }

@@ -4,7 +4,7 @@ import scan
 import time { Date, epoch_day }
 import unicode
 import ./money { Amount, show }
-import ./plan { Contract, Plan, Promise }
+import ./plan { Contract, DaysPerMonth, DoneThisMonth, Plan, Promise }
 
 pub data InvalidPlan { message: Text }
 
@@ -26,6 +26,13 @@ pub fn parse(text: Str) -> Plan {
 
   claim if succeeds {
     every contract in result.contracts { suits_its_interim(contract, result.start) }
+  }
+
+  claim if succeeds {
+    can_be_done(result.work.done_this_month, result.work.days_per_month, result.start)
+      and every contract in result.contracts {
+        can_be_done(contract.done_this_month, contract.days_per_month, result.start)
+      }
   }
 
   // Comments become spaces, so an error's offset still fits the original text.
@@ -66,6 +73,12 @@ pub fn parse(text: Str) -> Plan {
     if promise_mistake(promise, invoice.total, plan.start) is some(mistake) {
       fail InvalidPlan { message: "invoice \"{invoice.number}\": {mistake}" }
     }
+  }
+
+  check_done("work", plan.work.done_this_month, plan.work.days_per_month, plan.start)
+  for contract in plan.contracts {
+    name = "contract \"{contract.name}\""
+    check_done(name, contract.done_this_month, contract.days_per_month, plan.start)
   }
 
   plan
@@ -159,4 +172,25 @@ fn promise_mistake(promise: Promise, total: Amount, start: Date) -> Text? {
   promised = promise.parts.sum(part => part.amount)
   if promised <= total { return none }
   "its promise's parts come to {show(promised)}, which is more than its total of {show(total)}"
+}
+
+spec fn can_be_done(done: DoneThisMonth?, limit: DaysPerMonth?, start: Date) -> Bool {
+  if done is some(days) { limit is not none and days < start.day }
+}
+
+fn check_done(name: Str, done: DoneThisMonth?, limit: DaysPerMonth?, start: Date) {
+  claim succeeds == can_be_done(done, limit, start)
+
+  days = done else return
+  if limit is none {
+    fail InvalidPlan { message: "{name}: done_this_month needs days_per_month" }
+  }
+
+  days_passed = Int(start.day) - 1
+  if days > days_passed {
+    fail InvalidPlan {
+      message: "{name}: done_this_month is {days},"
+        + " but the month has {days_passed.with_noun("day", "days")} before the plan's start",
+    }
+  }
 }

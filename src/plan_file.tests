@@ -131,6 +131,30 @@ test "an interim may be dated on any day from the plan's start" {
       + " Update its date, or if the invoice was sent, remove the interim and take it off the price"
 }
 
+// The example, with done_this_month after this text. The plan starts on 2027-01-11.
+fn done_complaint(after: Str, days: Str) -> Text {
+  complaint(after, "{after} \"done_this_month\": {days},")
+}
+
+test "the days done this month are whole, and no more than it has had before the start" {
+  (limit, name) =
+    each((`"days_per_month": 16,`, "work"), (`"days_per_month": 5,`, `contract "Support"`))
+  expect done_complaint(limit, "0") == "accepted" and done_complaint(limit, "10") == "accepted"
+  for days in ["11", "32", "9223372036854775807"] {
+    expect done_complaint(limit, days)
+      == "{name}: done_this_month is {days}, but the month has 10 days before the plan's start"
+  }
+
+  for days in ["-1", "1.5"] {
+    expect done_complaint(limit, days).contains(`.done_this_month": must `)
+  }
+}
+
+test "only a contract with a monthly limit has days done of it" {
+  expect done_complaint(`"fixed": 7500 },`, each("0", "3"))
+    == `contract "Prototype": done_this_month needs days_per_month`
+}
+
 test "a mistake is refused with its line and its reason" {
   expect complaint(`never_paid"`, `never_payed"`)
     == `"clients[3]": line 51: never_payed isn't allowed here. Did you mean never_paid?`
