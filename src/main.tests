@@ -27,6 +27,8 @@ const unfinished_replay: Str = embed "../test/unfinished.replay"
 const late_promises_chase: Str = embed "../test/late_promises.chase"
 const two_reminders_forecast: Str = embed "../test/two_reminders.forecast"
 const no_reminder_forecast: Str = embed "../test/no_reminder.forecast"
+const client_days_done_replay: Str = embed "../test/client_days_done.replay"
+const own_days_done_replay: Str = embed "../test/own_days_done.replay"
 
 fn with_tool(scene: fn()) {
   scenarios.run(main, autostart: false, files: [("certain", certain_text)], scene)
@@ -443,5 +445,24 @@ test "each command refuses more days done than the month has had" with scenarios
       expect refusal.exit_code == 1 and refusal.stdout == ""
       expect refusal.stderr.starts_with(`runway: contract "Audit": `)
     }
+  })
+}
+
+test "a contract's first month has the days that are left of its limit" with scenarios {
+  with_tool(() => {
+    contracts = three_jobs(support_done: 5, audit_done: 0)
+    write_file("plan", full_weeks_from("2027-01-11", `"days_per_month": 16`, contracts))
+    expect run_command("replay plan") == CommandResult { stdout: client_days_done_replay }
+  })
+}
+
+test "the owner sells what's left of her limit, and one that's overrun has none" with scenarios {
+  with_tool(() => {
+    limit = `"days_per_month": 16, "done_this_month": 14`
+    write_file("plan", full_weeks_from("2027-03-29", limit, [
+      at_day_rate("Support", "Tamm", 480, `"days": 45, "days_per_month": 5, "done_this_month": 6`),
+      at_day_rate("Training", "Koivu", 500, `"days": 3, "until": "2027-03-31"`, "2027-03-29"),
+    ]))
+    expect run_command("replay plan") == CommandResult { stdout: own_days_done_replay }
   })
 }
