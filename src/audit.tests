@@ -48,11 +48,19 @@ fn model_jobs(plan: Plan, drawn: [Job]) -> List<Job> {
   jobs
 }
 
+// What a monthly limit allows in this date's month, of which the forecast has `covered` days.
+fn model_limit(days_per_month: Int, done: Int?, date: Date, covered: Int, plan: Plan) -> Int {
+  if done is some(days) and months_between(plan.start, date) == 0 { return days_per_month - days }
+  days_per_month * covered / month_length(date)
+}
+
 // Each job in turn books its days, all through the forecast, before the next books any.
 fn model_diary(plan: Plan, jobs: [Job]) -> List<Int?> {
   dates = model_dates(plan)
   var diary: List<Int?> = dates.map(_ => none)
   for at, job in jobs {
+    contract = plan.contracts[job.contract]
+    job_limit = contract.days_per_month else 31
     for day, date in dates {
       month_start = max(day + 1 - date.day, 0)
       covered = dates.count(other => months_between(other, date) == 0)
@@ -61,11 +69,11 @@ fn model_diary(plan: Plan, jobs: [Job]) -> List<Int?> {
         and plan.work.weekdays.any(weekday => Int(weekday) + 1 == date.weekday())
         and not plan.work.days_off.any(off => off.from.through(off.to else off.from).has(date))
         and this_month.count(sold => sold is not none)
-          < plan.work.days_per_month * covered / month_length(date)
+          < model_limit(plan.work.days_per_month, plan.work.done_this_month, date, covered, plan)
       wants_it = job.first_day <= day <= (job.last_day else day)
         and diary.count(sold => sold == at) < job.days
         and this_month.count(sold => sold == at)
-          < (job.days_per_month else 31) * covered / month_length(date)
+          < model_limit(job_limit, contract.done_this_month, date, covered, plan)
       if is_free and wants_it { diary[day] = at }
     }
   }

@@ -55,6 +55,13 @@ pub fn random_plan(seed: Int) -> Plan {
     }
   }
 
+  if rng.chance(0.5) { plan.work.done_this_month = rng.below(plan.start.day) }
+  for edit contract in plan.contracts {
+    if contract.days_per_month is not none and rng.chance(0.6) {
+      contract.done_this_month = rng.below(min(plan.start.day, 9))
+    }
+  }
+
   plan
 }
 

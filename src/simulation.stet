@@ -128,6 +128,7 @@ pub fn Simulation.play(self, number: Int) -> Run uses nothing {
   // No more days are sold than a job needs, or than a month allows.
   claim every position, job in result.jobs { work.days_sold(result.diary, position) <= job.days }
   claim work.keeps_monthly_limits(result.diary, @months, result.jobs, @plan.work.days_per_month)
+  claim work.counts_days_done(result.diary, @months[0], result.jobs, @plan)
 
   // No contract loses a day to one that's listed after it, and no day that could be sold is idle.
   claim work.serves_in_order(

@@ -3,7 +3,7 @@ import random { Rng }
 import time { Date }
 import ./calendar { Calendar, Day, Month }
 import ./money { Percent }
-import ./plan { Availability, Contract, DaysPerMonth, Price, Weekday, WorkDays }
+import ./plan { Availability, Contract, DaysPerMonth, Plan, Price, Weekday, WorkDays }
 
 // A contract that was won in one run, with its start and its size settled.
 pub data Job {
@@ -132,6 +132,24 @@ pub spec fn keeps_monthly_limits(
         <= month.exact_share_of(days_per_month)
       and is_within_job_limits(diary[month.first_day..=month.last_day], month, jobs)
   }
+}
+
+// The first month sells no day beyond a limit, counting the days that the owner says are used.
+pub spec fn counts_days_done(diary: [Int?], first_month: Month, jobs: [Job], plan: Plan) -> Bool {
+  if not (0 <= first_month.last_day < diary.size) { return false }
+  page = diary[..=first_month.last_day]
+  all_sold = page.count(sold => sold is not none)
+  (if plan.work.done_this_month is some(done) and all_sold > 0 {
+    done + all_sold <= plan.work.days_per_month
+  })
+    and every at, job in jobs {
+      if plan.contracts.get(job.contract) is some(contract)
+          and contract.days_per_month is some(most)
+          and contract.done_this_month is some(done)
+          and days_sold(page, at) > 0 {
+        done + days_sold(page, at) <= most
+      }
+    }
 }
 
 // Whether the day went to this job, or to one that's listed before it.
