@@ -20,6 +20,7 @@
 14. Before VAT, a finished job's invoices add up to its fixed price, to the cent.
 15. An interim changes neither which contracts are won nor which days are worked.
 16. A promise's chance never rises as its days pass, and 0% and 100% stay certain.
+17. No day is sold beyond a monthly limit, counting the days that I say I've used of it.
 
 ## Other rules
 Payments
@@ -39,7 +40,7 @@ Promises
 Work
 - In each month, the contracts book their earliest free days in the order listed. So days are kept for one that starts late in the month, if it's won and listed earlier.
 - A contract whose `start` has passed can begin from the forecast's first day, at its full chance, unless it's refused as out of date (see Plans).
-- A partial first month gets its share of each monthly limit on days, rounded down. So a retainer of one day a month gets none if the forecast starts on the 2nd.
+- A partial first month gets its share of each monthly limit that has no `done_this_month`, rounded down. So a retainer of one day a month gets none if the forecast starts on the 2nd.
 - Days that aren't done by `until` are lost, and an unfinished fixed price earns nothing but an interim that's been sent. The report doesn't name won work that doesn't fit, and only `replay` shows it.
 - Days at a day rate that were worked before the start aren't billed. The owner enters them as an open invoice.
 
@@ -84,4 +85,5 @@ Plans
 - `forecast`, `chase` and `replay` refuse a contract whose chance is neither 0 nor 100, if its `latest_start` (or its `start`, if it has none) is before the plan's `start`. The message names the first such contract, and says to update its dates or make its chance 0 or 100.
 - They also refuse a promise that has no parts, a part of 0, a date that isn't after the previous one, parts that exceed the total, or a part whose last possible day is before the plan's `start`, even at a chance of 0. The message names the invoice.
 - They refuse an interim on work that's priced per day, at 0% or 100%, or dated before the plan's `start`, even if the contract's chance is 0. The message names the contract.
+- `done_this_month` is checked even if a contract's chance is 0. It isn't compared with the contract's dates, with the working days or with any other `done_this_month`.
 - To keep sums exact and memory bounded, a plan is limited to amounts of a billion euros, spans of 36,500 days, 120 months and 10,000 pay steps, and a forecast to a million runs. A million runs of 120 months take about 3 GB.

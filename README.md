@@ -39,6 +39,14 @@ Taxes on pay that you took before the plan's start count only if they're in `tax
 
 This goes by the date alone, and changes no figure. Anything in `taxes_owed` that's due on that very date silences it, whatever its name or amount. You still get it if you took no pay, paid the taxes early or listed them under another date.
 
+A partial first month gets its share of each `days_per_month`, rounded down. If you know how many whole days you've already worked that month, add them to `work`, or to any contract that has such a limit:
+
+    "days_per_month": 5, "done_this_month": 3
+
+In place of its share, that limit then has what's left of it for the first month: here 2 days, and never less than 0. Each limit goes by its own field alone, so count a contract's days in `work`'s too. The field doesn't bill those days or take them off `days`. List them as an open invoice, with its VAT in `taxes_owed`.
+
+A plan is refused if `done_this_month` is more than the month's calendar days before the start, or is on a contract with no `days_per_month`.
+
 ## Whom to chase
 
     tmp/runway chase tmp/plan.jsonc
@@ -103,8 +111,9 @@ A plan is always refused if it has:
 - **An offer whose time has passed:** a contract that's neither at 0% nor at 100%, and had to start before the plan does.
 - **A promise with a mistake** that's listed under [What clients promise](#what-clients-promise).
 - **An interim with a mistake** that's listed under [An interim invoice](#an-interim-invoice).
+- **A `done_this_month` with a mistake** that's listed under [Starting in mid-month](#starting-in-mid-month).
 
-That good plans are accepted, and that a refusal names the contract or invoice, is only tested.
+That good plans are accepted, and that a refusal names the contract, the invoice or `work`, is only tested.
 
 In each run:
 - **Cash reconciles to the cent.** Each balance is the opening cash plus the run's entries so far, and money comes in only for an invoice.
@@ -117,7 +126,7 @@ In each run:
 - **Work is billed only after it's done, and just once.** An invoice for new work counts only days that were worked by its date, and its total is the price of that work plus the client's VAT. Apart from its interim, a fixed price waits for all its days, and no other work is left unbilled. That it's billed promptly, at the month's end or when a fixed price is finished, is only tested.
 - **Before VAT, a finished job's invoices add up to its fixed price,** to the cent. What's been billed is never more than the share of the job that's done, beyond half a cent of rounding.
 - **An interim is sent once, for its percent of the price,** as soon as its date has come and that share of the job's days is done. The share is of the days that were left at the plan's start. It isn't sent if the job is finished by then, or the forecast ends first. That it changes neither which contracts are won nor which days are worked is only tested.
-- **No day is sold to two clients,** since the diary has room for one contract a day. No day is sold that you don't work, and no month passes your limit on days or a contract's. A partial first month has only its share of each limit, rounded down.
+- **No day is sold to two clients,** since the diary has room for one contract a day. No day is sold that you don't work, and no month passes your limit on days or a contract's. The first month has what `done_this_month` leaves of a limit, or without that field, its share, rounded down.
 - **Contracts get their days in the order that you list them.** A contract misses a working day within its dates only if it has all the days that it needs, it's at its own monthly limit, an earlier-listed one has that day, or it and the earlier ones have used up your monthly limit. That it gets the earliest days is only tested.
 
 In a forecast:

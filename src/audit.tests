@@ -5,6 +5,7 @@ import ./chase { InvoiceOutlook, make_chase }
 import ./forecast { make_forecast }
 import ./invoices { Invoice }
 import ./money { Euros, Percent }
+import ./monthly_limit { MonthlyLimit }
 import ./payroll
 import ./plan { Bill, Plan, Promise }
 import ./random_plans { days_after, random_plan }
@@ -37,7 +38,10 @@ fn model_jobs(plan: Plan, drawn: [Job]) -> List<Job> {
       first_day: luck.first_day,
       last_day: contract.until.map(date => time.days_between(plan.start, date)),
       days: luck.days,
-      days_per_month: contract.days_per_month,
+      monthly_limit: contract.days_per_month.map(days => MonthlyLimit {
+        days,
+        done: contract.done_this_month,
+      }),
       interim: contract.interim.map(interim => InterimTerms {
         day: time.days_between(plan.start, interim.date),
         percent: interim.percent,

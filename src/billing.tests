@@ -11,7 +11,7 @@ fn charges(price: Price, worked: [Day], interim: InterimTerms? = none) -> List<C
     diary.push(if worked.has(day) { 0 } else { 1 })
   }
 
-  job = Job { contract: 0, price, first_day: 0, last_day: none, days: 3, days_per_month: none }
+  job = Job { contract: 0, price, first_day: 0, last_day: none, days: 3, monthly_limit: none }
   charges_for(Job { ..job, interim }, 0, diary, calendar.months())
 }
 

@@ -8,7 +8,7 @@ test "a new invoice has its client's terms, VAT rate and delays" {
     first_day: 0,
     last_day: none,
     days: 1,
-    days_per_month: none,
+    monthly_limit: none,
   })
 
   var rng = random.new(1)

@@ -9,6 +9,7 @@ import ./invoices {
 }
 import ./ledger { Entry, Ledger, StillOwed, is_outgoing }
 import ./money { Euros }
+import ./monthly_limit { MonthlyLimit }
 import ./outgoings { VatItem, month_total, monthly_totals }
 import ./plan { Plan }
 import ./tax_totals { earlier_taxes_paid, fixed_taxes_add_up, untaxed_pays, vat_paid }
@@ -126,18 +127,22 @@ pub fn Simulation.play(self, number: Int) -> Run uses nothing {
   }
 
   // No more days are sold than a job needs, or than a month allows.
+  spec owner_limit = MonthlyLimit {
+    days: @plan.work.days_per_month,
+    done: @plan.work.done_this_month,
+  }
+
   claim every position, job in result.jobs { work.days_sold(result.diary, position) <= job.days }
-  claim work.keeps_monthly_limits(result.diary, @months, result.jobs, @plan.work.days_per_month)
+  claim work.keeps_monthly_limits(result.diary, @months, result.jobs, owner_limit)
   claim work.counts_days_done(result.diary, @months[0], result.jobs, @plan)
 
   // No contract loses a day to one that's listed after it, and no day that could be sold is idle.
-  claim work.serves_in_order(
-    result.diary, @months, result.jobs, @working_days, @plan.work.days_per_month,
-  )
+  claim work.serves_in_order(result.diary, @months, result.jobs, @working_days, owner_limit)
 
   var rng = random.stream(@seed, number)
   jobs = work.win_jobs(@plan.contracts, @calendar, edit rng)
-  diary = work.schedule(jobs, @working_days, @months, @plan.work.days_per_month)
+  limit = MonthlyLimit { days: @plan.work.days_per_month, done: @plan.work.done_this_month }
+  diary = work.schedule(jobs, @working_days, @months, limit)
   invoices = draw_invoices(@plan, @calendar, jobs, diary, edit rng)
   ledger = @ledger_for(invoices)
   prove every position, open in @plan.invoices {

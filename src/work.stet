@@ -3,7 +3,8 @@ import random { Rng }
 import time { Date }
 import ./calendar { Calendar, Day, Month }
 import ./money { Percent }
-import ./plan { Availability, Contract, DaysPerMonth, Plan, Price, Weekday, WorkDays }
+import ./monthly_limit { MonthlyLimit }
+import ./plan { Availability, Contract, Plan, Price, Weekday, WorkDays }
 
 // A contract that was won in one run, with its start and its size settled.
 pub data Job {
@@ -12,7 +13,7 @@ pub data Job {
   first_day: Day,
   last_day: Day?,
   days: WorkDays,
-  days_per_month: DaysPerMonth?,
+  monthly_limit: MonthlyLimit?,
   interim: InterimTerms? = none,
 }
 
@@ -21,7 +22,8 @@ pub data InterimTerms { day: Day, percent: Percent }
 // Luck settles only the start and the size, each within the contract's range.
 pub spec fn has_terms_of(job: Job, contract: Contract, calendar: Calendar) -> Bool {
   job.price == contract.price
-    and job.days_per_month == contract.days_per_month
+    and job.monthly_limit?.days == contract.days_per_month
+    and (if job.monthly_limit is some(limit) { limit.done == contract.done_this_month })
     and contract.days <= job.days <= (contract.most_days else contract.days)
     and job.first_day >= max(calendar.day_of(contract.start), 0)
     and job.first_day <= max(calendar.day_of(contract.latest_start else contract.start), 0)
@@ -65,7 +67,10 @@ pub fn win_jobs(contracts: [Contract], calendar: Calendar, edit rng: Rng) -> Lis
       first_day: rng.between(earliest, latest),
       last_day: contract.until.map(date => calendar.day_of(date)),
       days: rng.between(contract.days, contract.most_days else contract.days),
-      days_per_month: contract.days_per_month,
+      monthly_limit: contract.days_per_month.map(days => MonthlyLimit {
+        days,
+        done: contract.done_this_month,
+      }),
       interim: contract.interim.map(interim => InterimTerms {
         day: calendar.day_of(interim.date),
         percent: interim.percent,
@@ -112,10 +117,10 @@ pub spec fn may_sell(day: Day, job: Int, jobs: [Job], working_days: [Bool]) -> B
     and jobs[job].first_day <= day <= (jobs[job].last_day else day)
 }
 
-// `page` is the month's part of the diary. A partial month has only its share of each limit.
+// `page` is the month's part of the diary.
 pub spec fn is_within_job_limits(page: [Int?], month: Month, jobs: [Job]) -> Bool {
   every at, job in jobs {
-    if job.days_per_month is some(most) { days_sold(page, at) <= month.exact_share_of(most) }
+    if job.monthly_limit is some(most) { days_sold(page, at) <= most.exact_days_in(month) }
   }
 }
 
@@ -124,12 +129,12 @@ pub spec fn keeps_monthly_limits(
   diary: [Int?],
   months: [Month],
   jobs: [Job],
-  days_per_month: Int,
+  owner_limit: MonthlyLimit,
 ) -> Bool {
   every month in months {
     0 <= month.first_day <= month.last_day < diary.size
       and diary[month.first_day..=month.last_day].count(sold => sold is not none)
-        <= month.exact_share_of(days_per_month)
+        <= owner_limit.exact_days_in(month)
       and is_within_job_limits(diary[month.first_day..=month.last_day], month, jobs)
   }
 }
@@ -168,8 +173,7 @@ spec fn has_had_its_turn(
 ) -> Bool {
   job = jobs.get(position) else return false
   done + days_sold(page, position) == job.days
-    or (job.days_per_month is some(most)
-      and days_sold(page, position) == month.exact_share_of(most))
+    or (job.monthly_limit is some(most) and days_sold(page, position) == most.exact_days_in(month))
     or page.count(sold => is_sold_up_to(sold, position)) == limit
     or every offset, sold in page {
       if may_sell(month.first_day + offset, position, jobs, working_days) {
@@ -184,7 +188,7 @@ pub spec fn serves_in_order(
   months: [Month],
   jobs: [Job],
   working_days: [Bool],
-  days_per_month: Int,
+  owner_limit: MonthlyLimit,
 ) -> Bool {
   every month in months {
     0 <= month.first_day <= month.last_day < diary.size and every position in 0..jobs.size {
@@ -195,7 +199,7 @@ pub spec fn serves_in_order(
         diary[month.first_day..=month.last_day],
         month,
         working_days,
-        month.exact_share_of(days_per_month),
+        owner_limit.exact_days_in(month),
       )
     }
   }
@@ -206,7 +210,7 @@ pub fn schedule(
   jobs: [Job],
   working_days: [Bool],
   months: [Month],
-  days_per_month: DaysPerMonth,
+  owner_limit: MonthlyLimit,
 ) -> Diary {
   proved require every month in months { month.first_day <= month.last_day }
   claim every day, sold in result {
@@ -214,8 +218,8 @@ pub fn schedule(
   }
 
   claim every position, job in jobs { days_sold(result, position) <= job.days }
-  claim keeps_monthly_limits(result, months, jobs, days_per_month)
-  claim serves_in_order(result, months, jobs, working_days, days_per_month)
+  claim keeps_monthly_limits(result, months, jobs, owner_limit)
+  claim serves_in_order(result, months, jobs, working_days, owner_limit)
   claim if months.last() is some(last) { result.size == last.last_day + 1 }
 
   var diary: Diary = [], days_done = List.filled(jobs.size, 0)
@@ -226,7 +230,7 @@ pub fn schedule(
 
     if month.first_day != diary.size { panic("a calendar's months follow one another") }
     diary.append(
-      schedule_month(jobs, working_days, month, month.share_of(days_per_month), edit days_done)
+      schedule_month(jobs, working_days, month, owner_limit.days_in(month), edit days_done)
     )
   }
 
@@ -278,7 +282,7 @@ fn schedule_month(
     }
 
     var wanted = min(job.days - days_done[position], days_left)
-    if job.days_per_month is some(most) { wanted = min(wanted, month.share_of(most)) }
+    if job.monthly_limit is some(most) { wanted = min(wanted, most.days_in(month)) }
     booked = book_days(edit page, position, jobs, working_days, month, wanted)
     days_done[position] += booked
     days_left -= booked

@@ -1,13 +1,14 @@
+import ./plan { DaysPerMonth }
 import ./samples { calendar_from, date, example_plan }
 
 fn job_of(days: WorkDays, first_day: Day = 0) -> Job {
-  Job { contract: 0, price: :per_day(1), first_day, last_day: none, days, days_per_month: none }
+  Job { contract: 0, price: :per_day(1), first_day, last_day: none, days, monthly_limit: none }
 }
 
 // Draws the diary of someone who works Monday to Friday, with a digit for each day that's sold.
 fn drawn_diary(jobs: [Job], calendar: Calendar, days_per_month: DaysPerMonth) -> List<Text> {
   working_days = calendar.dates.map(day => day.weekday() <= 5)
-  diary = schedule(jobs, working_days, calendar.months(), days_per_month)
+  diary = schedule(jobs, working_days, calendar.months(), MonthlyLimit { days: days_per_month })
   marks: List<Text> = diary.map(sold => if sold is some(job) { "{job}" } else { "." })
   calendar.months().map(month => marks[month.first_day..=month.last_day].join(""))
 }
@@ -18,7 +19,7 @@ test "the job that's listed first takes over, and the other waits" {
 }
 
 test "work beyond the owner's monthly limit, or the client's, moves to the next month" {
-  jobs = [Job { ..job_of(9), days_per_month: 2 }, job_of(7)]
+  jobs = [Job { ..job_of(9), monthly_limit: MonthlyLimit { days: 2 } }, job_of(7)]
   expect drawn_diary(jobs, calendar_from("2027-02-01", 2), 6)
     == ["00111..1....................", "00111.........................."]
 }
@@ -36,7 +37,7 @@ test "a job's days are the same with or without the jobs that are listed after i
     jobs.push(Job {
       ..job_of(rng.between(1, 30), first_day),
       last_day: if rng.chance(0.5) { first_day + rng.below(30) } else { none },
-      days_per_month: if rng.chance(0.5) { rng.below(12) } else { none },
+      monthly_limit: if rng.chance(0.5) { MonthlyLimit { days: rng.below(12) } } else { none },
     })
   }
 
@@ -50,7 +51,7 @@ test "a job's days are the same with or without the jobs that are listed after i
 }
 
 test "half a month has half the limits" {
-  jobs = [Job { ..job_of(9), days_per_month: 5 }, job_of(9)]
+  jobs = [Job { ..job_of(9), monthly_limit: MonthlyLimit { days: 5 } }, job_of(9)]
   expect drawn_diary(jobs, calendar_from("2027-02-15", 1), 12) == ["00111..1......"]
 }
 
@@ -106,7 +107,7 @@ test "each job has its own contract's terms, even after one that was lost" {
       first_day: 0,
       last_day: 354,
       days: 60,
-      days_per_month: 5,
+      monthly_limit: MonthlyLimit { days: 5 },
     },
     Job {
       contract: 2,
@@ -114,7 +115,7 @@ test "each job has its own contract's terms, even after one that was lost" {
       first_day: 21,
       last_day: none,
       days: 25,
-      days_per_month: none,
+      monthly_limit: none,
     },
   ]
 }
