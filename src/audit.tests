@@ -45,6 +45,7 @@ fn model_jobs(plan: Plan, drawn: [Job]) -> List<Job> {
       interim: contract.interim.map(interim => InterimTerms {
         day: time.days_between(plan.start, interim.date),
         percent: interim.percent,
+        days_done: interim.days_done,
       }),
     })
   }

@@ -13,6 +13,7 @@ pub type Name = Text
 pub type Wait = Int where 0 <= it <= 36_500
 pub type Delay = Int where -36_500 <= it <= 36_500
 pub type WorkDays = Int where 1 <= it <= 36_500
+pub type DaysDone = Int where 0 <= it <= 36_500
 
 pub type DaysPerMonth = Int where 0 <= it <= 31
 
@@ -89,7 +90,7 @@ pub fn Promise.rest_of(self, total: Amount) -> Amount {
 pub type Price = per_day(Amount) | fixed(Amount)
 
 // plan_file checks that it suits its contract, so that its message can name that.
-pub data Interim { date: Date, percent: Percent }
+pub data Interim { date: Date, percent: Percent, days_done: DaysDone = 0 }
 
 pub data Contract {
   name: Name,

@@ -131,6 +131,14 @@ test "an interim may be dated on any day from the plan's start" {
       + " Update its date, or if the invoice was sent, remove the interim and take it off the price"
 }
 
+test "an interim may have 0 to 36,500 whole days done" {
+  price = `"fixed": 15000 },`
+  expect interim_complaint(price, "2027-02-28", `40, "days_done": ` + each("0", "36500"))
+    == "accepted"
+  expect interim_complaint(price, "2027-02-28", `40, "days_done": ` + each("-1", "36501", "1.5"))
+    .contains(`"contracts[1].interim.days_done": must `)
+}
+
 // The example, with done_this_month after this text. The plan starts on 2027-01-11.
 fn done_complaint(after: Str, days: Str) -> Text {
   complaint(after, "{after} \"done_this_month\": {days},")

@@ -4,7 +4,7 @@ import time { Date }
 import ./calendar { Calendar, Day, Month }
 import ./money { Percent }
 import ./monthly_limit { MonthlyLimit }
-import ./plan { Availability, Contract, Plan, Price, Weekday, WorkDays }
+import ./plan { Availability, Contract, DaysDone, Plan, Price, Weekday, WorkDays }
 
 // A contract that was won in one run, with its start and its size settled.
 pub data Job {
@@ -17,7 +17,8 @@ pub data Job {
   interim: InterimTerms? = none,
 }
 
-pub data InterimTerms { day: Day, percent: Percent }
+// `days_done` were worked before the plan's start, so they aren't among the job's `days`.
+pub data InterimTerms { day: Day, percent: Percent, days_done: DaysDone = 0 }
 
 // Luck settles only the start and the size, each within the contract's range.
 pub spec fn has_terms_of(job: Job, contract: Contract, calendar: Calendar) -> Bool {
@@ -30,6 +31,7 @@ pub spec fn has_terms_of(job: Job, contract: Contract, calendar: Calendar) -> Bo
     and job.last_day == contract.until.map(date => calendar.day_of(date))
     and job.interim?.day == contract.interim.map(interim => calendar.day_of(interim.date))
     and job.interim?.percent == contract.interim?.percent
+    and job.interim?.days_done == contract.interim?.days_done
 }
 
 // The jobs keep the plan's order, which is their priority, so no contract is won twice. One with no
@@ -74,6 +76,7 @@ pub fn win_jobs(contracts: [Contract], calendar: Calendar, edit rng: Rng) -> Lis
       interim: contract.interim.map(interim => InterimTerms {
         day: calendar.day_of(interim.date),
         percent: interim.percent,
+        days_done: interim.days_done,
       }),
     })
   }
