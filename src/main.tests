@@ -29,6 +29,7 @@ const two_reminders_forecast: Str = embed "../test/two_reminders.forecast"
 const no_reminder_forecast: Str = embed "../test/no_reminder.forecast"
 const client_days_done_replay: Str = embed "../test/client_days_done.replay"
 const own_days_done_replay: Str = embed "../test/own_days_done.replay"
+const under_way_replay: Str = embed "../test/under_way.replay"
 
 fn with_tool(scene: fn()) {
   scenarios.run(main, autostart: false, files: [("certain", certain_text)], scene)
@@ -464,5 +465,20 @@ test "the owner sells what's left of her limit, and one that's overrun has none"
       at_day_rate("Training", "Koivu", 500, `"days": 3, "until": "2027-03-31"`, "2027-03-29"),
     ]))
     expect run_command("replay plan") == CommandResult { stdout: own_days_done_replay }
+  })
+}
+
+test "an interim counts the days that were worked before the plan's start" with scenarios {
+  with_tool(() => {
+    nearly_done = `"price": {"fixed": 15000}, "days": 4`
+    just_begun = `"price": {"fixed": 6000}, "days": 10`
+    holiday = `"days_off": [{"from": "2027-06-23", "to": "2027-07-25"}]`
+    date = "2027-06-30"
+    plan = full_weeks_from("2027-06-23", "\"days_per_month\": 16, {holiday}", [
+      with_interim("Warehouse", "Tamm", nearly_done, date, `50, "days_done": 16`, "2027-06-01"),
+      with_interim("Webshop", "Koivu", just_begun, date, `40, "days_done": 3`, "2027-05-03"),
+    ])
+    write_file("plan", plan.replace(`"months": 2`, `"months": 3`))
+    expect run_command("replay plan") == CommandResult { stdout: under_way_replay }
   })
 }
