@@ -104,9 +104,8 @@ fn model_sales(plan: Plan, run: Run) -> List<Sale> {
         }
         :fixed(price) => {
           interim = unsent else continue
-          if date < interim.date or unbilled * 10_000 / job.days < interim.percent.units {
-            continue
-          }
+          progress = (interim.days_done + unbilled) * 10_000 / (interim.days_done + job.days)
+          if date < interim.date or progress < interim.percent.units { continue }
 
           unsent = none
           billed_early = share(price.units, interim.percent)

@@ -39,7 +39,7 @@ pub spec fn may_send_interim(day: Day, job: Job, position: Int, diary: [Int?]) -
   done = days_done_by(day, position, diary)
   job.interim is some(terms)
     and terms.day <= day
-    and job.days * terms.percent.units <= done * 10_000
+    and (terms.days_done + job.days) * terms.percent.units <= (terms.days_done + done) * 10_000
     and done < job.days
 }
 
@@ -62,7 +62,8 @@ pub spec fn is_worked_for(billed: Euros, price: Euros, done: Int, days: Int) -> 
   2 * billed.units * days <= 2 * price.units * done + days
 }
 
-// The client is never billed for more of the price than has been worked for.
+// The client is never billed for more of the price than has been worked for, counting the days from
+// before the plan's start.
 pub spec fn is_never_ahead_of_work(
   charges: [Charge],
   price: Euros,
@@ -70,9 +71,11 @@ pub spec fn is_never_ahead_of_work(
   position: Int,
   diary: [Int?],
 ) -> Bool {
+  earlier = job.interim?.days_done else 0
   every at, charge in charges {
     billed = charges[..=at].sum(each => each.net)
-    is_worked_for(billed, price, days_done_by(charge.issued, position, diary), job.days)
+    done = days_done_by(charge.issued, position, diary)
+    is_worked_for(billed, price, earlier + done, earlier + job.days)
   }
 }
 
@@ -183,7 +186,12 @@ fn interim_charge(price: Amount, job: Job, position: Int, diary: [Int?]) -> Char
       and may_send_interim(charge.issued, job, position, diary)
       and job.interim is some(terms)
       and is_percent_of(charge.net, price, terms.percent)
-      and is_worked_for(charge.net, price, charge.days, job.days)
+      and is_worked_for(
+        charge.net,
+        price,
+        terms.days_done + charge.days,
+        terms.days_done + job.days,
+      )
   }
 
   claim every day in 0..(result?.issued else diary.size) {

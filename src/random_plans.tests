@@ -113,7 +113,11 @@ pub fn any_promise(total: Amount, start: Date, edit rng: Rng) -> Promise? {
 // A round percent is often met exactly by the days that are done.
 pub fn any_interim(start: Date, edit rng: Rng) -> Interim {
   hundredths = if rng.chance(0.5) { 2500 * rng.between(1, 3) } else { rng.between(1, 9999) }
-  Interim { date: days_after(start, rng.below(70)), percent: Hundredths.units(hundredths) }
+  Interim {
+    date: days_after(start, rng.below(70)),
+    percent: Hundredths.units(hundredths),
+    days_done: if rng.chance(0.5) { rng.below(30) } else { 0 },
+  }
 }
 
 fn any_contract(n: Int, edit rng: Rng) -> Contract {
