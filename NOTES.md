@@ -1,12 +1,12 @@
 # Notes
 
 ## Open questions
-- May an interim invoice be sent before its share of the job is done? The ticket sends it on its `date`, but SPEC.md and rule 3 bill work only after it's done. The rule is kept, so an interim waits for its share (see Interim invoices). If you mean an advance, which is billed whatever has been done, rule 3 has to change.
+None.
 
 ## Rules that must always hold
 1. Cash reconciles to the cent: every balance is the opening cash, plus what came in, less what went out.
 2. Each invoice is paid at most once, and paying in parts counts as once. No invoice brings in more than its total. Each part is paid at most once, and never before the previous one.
-3. Work is billed only after it's done, and only once. That goes for an interim invoice's share of a job too.
+3. Work is billed only after it's done, counting the days that I say were done, and only once. So an interim invoice waits for its share of the job, and is never an advance.
 4. No day is sold to two clients, and no day is sold that I don't work.
 5. Any dip below the floor counts as a shortfall, even if cash later recovers.
 6. The pay that I'm told I can take is the highest tested one within my limit, counting every run that dips or that can't cover its taxes still owed and keep the floor.
@@ -46,7 +46,7 @@ Work
 
 Interim invoices
 - An interim is sent on its `date`, whatever the weekday, if its percent of the job's days are done by that evening. Otherwise it's sent on the day when they are. So 40% of 12 days needs 5.
-- The job's days are those that the run drew. Work before the plan's start isn't known, so it doesn't count toward the share.
+- For that share, the job's days are those that the run drew, plus `days_done`. Those are taken at the owner's word, even if the contract starts later, but only in a run that wins it. `replay`'s "did 4 of 4 days" leaves them out.
 - If the job is finished by the day when the interim would be sent, there's just one invoice.
 - Its price is that percent of the fixed price, to the nearest cent, with half a cent going up. The final invoice is for the rest.
 - Each has its own VAT, terms and draw from the client's history. That's one more draw, so with the same seed, adding an interim can change when that job and those listed after it are paid.

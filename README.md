@@ -95,7 +95,11 @@ A fixed price is billed when the job is finished. If the client agrees to one in
 
 The interim is for that percent of the price, which may have two decimals, and is sent on `date`, whatever the weekday. The final invoice is for the rest. Each has its own VAT, the client's terms and its own delay, and `replay` names them `interim` and `final`. An interim that's been sent counts even if the job isn't finished within the forecast.
 
-Work is billed only after it's done. So in a run where less than that share of the job's days is done by `date`, the interim waits until it is. Work before the plan's start doesn't count: with 4 days left, a 50% interim waits for 2 of them, however much you've done already. If the job is finished by the day when the interim would be sent, there's just one invoice.
+Work is billed only after it's done. So in a run where less than that share of the job's days is done by `date`, the interim waits until it is. If the job is finished by the day when the interim would be sent, there's just one invoice.
+
+If the job is under way, give the interim `days_done`: its whole days worked before the plan's start, from 0 (the default) to 36,500. For the interim's share alone, they count both as done and as part of the job. `days` and `most_days` still mean what's left. So with `"days": 4`, this job is 80% done, and its interim goes out on time:
+
+    "interim": { "date": "2027-06-30", "percent": 50, "days_done": 16 }
 
 Once you've sent the interim, remove it, take it off the price, and list it as an open invoice, with its VAT in `taxes_owed`. A plan is refused if an interim is dated before the plan's start, is for 0% or 100%, or is on work that's priced per day.
 
@@ -124,8 +128,8 @@ In each run:
 - **A promise's chance never rises as its days pass,** and 0% and 100% stay certain. It follows the formula above. Counting the days that have passed, and drawing by that chance, is only tested.
 - **Each contract is won at most once,** with its own price, monthly limit, end date and interim, and a start and a size within its ranges. A start that has passed becomes the first day. One at 100% is always won, and one at 0% never is.
 - **Work is billed only after it's done, and just once.** An invoice for new work counts only days that were worked by its date, and its total is the price of that work plus the client's VAT. Apart from its interim, a fixed price waits for all its days, and no other work is left unbilled. That it's billed promptly, at the month's end or when a fixed price is finished, is only tested.
-- **Before VAT, a finished job's invoices add up to its fixed price,** to the cent. What's been billed is never more than the share of the job that's done, beyond half a cent of rounding.
-- **An interim is sent once, for its percent of the price,** as soon as its date has come and that share of the job's days is done. The share is of the days that were left at the plan's start. It isn't sent if the job is finished by then, or the forecast ends first. That it changes neither which contracts are won nor which days are worked is only tested.
+- **Before VAT, a finished job's invoices add up to its fixed price,** to the cent. What's been billed is never more than the share of the job that's done, counting `days_done`, beyond half a cent of rounding.
+- **An interim is sent once, for its percent of the price,** as soon as its date has come and that share of the job's days is done. The share counts `days_done` both as done and as part of the job. It isn't sent if the job is finished by then, or the forecast ends first. That it changes neither which contracts are won nor which days are worked is only tested.
 - **No day is sold to two clients,** since the diary has room for one contract a day. No day is sold that you don't work, and no month passes your limit on days or a contract's. The first month has what `done_this_month` leaves of a limit, or without that field, its share, rounded down.
 - **Contracts get their days in the order that you list them.** A contract misses a working day within its dates only if it has all the days that it needs, it's at its own monthly limit, an earlier-listed one has that day, or it and the earlier ones have used up your monthly limit. That it gets the earliest days is only tested.
 

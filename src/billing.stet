@@ -199,11 +199,12 @@ fn interim_charge(price: Amount, job: Job, position: Int, diary: [Int?]) -> Char
   }
 
   terms = try job.interim
+  whole_job = terms.days_done + job.days
   var done = 0
   for day, sold in diary {
     if sold == position { done += 1 }
     if done == job.days { return none }
-    if day >= terms.day and done * 10_000 >= job.days * terms.percent.units {
+    if day >= terms.day and (terms.days_done + done) * 10_000 >= whole_job * terms.percent.units {
       net = percent_of(price, terms.percent)
       return Charge { since: 0, issued: day, days: done, net, stage: :interim }
     }

@@ -1,5 +1,5 @@
 import ./money { Percent }
-import ./plan { Price }
+import ./plan { DaysDone, Price }
 import ./samples { calendar_from }
 import ./work { InterimTerms }
 
@@ -29,8 +29,8 @@ test "a fixed price is billed on the day that the work is finished" {
 test "unfinished work at a fixed price isn't billed" { expect charges(:fixed(5000), [3, 27]) == [] }
 
 // What's billed of 100.01, and on which days, if it has an interim on this day.
-fn with_interim(day: Day, percent: Percent, worked: [Day]) -> Text {
-  charges(:fixed(100.01), worked, InterimTerms { day, percent })
+fn with_interim(day: Day, percent: Percent, worked: [Day], days_done: DaysDone = 0) -> Text {
+  charges(:fixed(100.01), worked, InterimTerms { day, percent, days_done })
     .map(charge => "{charge.net} on {charge.issued}")
     .join(", ")
 }
@@ -63,4 +63,11 @@ test "there's no interim if its share is only done with the job, or never" {
   expect with_interim(10, 66.67, [3, 27, 59]) == "100.01 on 59"
   expect with_interim(10, 50, [3]) == ""
   expect with_interim(10, 0.01, []) == ""
+}
+
+test "days done before the start count toward the share, but neither the date nor the finish" {
+  expect with_interim(1, 25, [3, 27, 59], days_done: 1) == "25.00 on 1, 75.01 on 59"
+  expect with_interim(1, 25.01, [3, 27, 59], days_done: 1) == "25.01 on 3, 75.00 on 59"
+  expect with_interim(1, 75.01, [3, 27, 59], days_done: 1) == "100.01 on 59"
+  expect with_interim(0, 99.99, [], days_done: 36_500) == "100.00 on 0"
 }
