@@ -30,6 +30,7 @@ const no_reminder_forecast: Str = embed "../test/no_reminder.forecast"
 const client_days_done_replay: Str = embed "../test/client_days_done.replay"
 const own_days_done_replay: Str = embed "../test/own_days_done.replay"
 const under_way_replay: Str = embed "../test/under_way.replay"
+const tied_chase: Str = embed "../test/tied.chase"
 
 fn with_tool(scene: fn()) {
   scenarios.run(main, autostart: false, files: [("certain", certain_text)], scene)
@@ -480,5 +481,18 @@ test "an interim counts the days that were worked before the plan's start" with 
     ])
     write_file("plan", plan.replace(`"months": 2`, `"months": 3`))
     expect run_command("replay plan") == CommandResult { stdout: under_way_replay }
+  })
+}
+
+test "where both counts tie, chase lists the larger total first" with scenarios {
+  with_tool(() => {
+    plan = plan_from("2027-02-01", 1, "invoices", [
+      `{"number": "53", "client": "Koivu", "total": 930, "due": "2027-01-15"}`,
+      `{"number": "54", "client": "Koivu", "total": 2480, "due": "2027-02-12"}`,
+      `{"number": "51", "client": "Tamm", "total": 5208, "due": "2027-02-15"}`,
+      `{"number": "52", "client": "Koivu", "total": 2480, "due": "2027-02-08"}`,
+    ])
+    write_file("plan", plan.replace(`"cash": 7000`, `"cash": 400`))
+    expect run_command("chase plan --runs 20") == CommandResult { stdout: tied_chase }
   })
 }
