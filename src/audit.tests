@@ -331,6 +331,7 @@ test "whom to chase is what the model finds, once it has changed each run" (seed
   })
 
   // Sorts are stable, so the last decides first.
+  rows.sort_by(row => -plan.invoices[row.invoice].total.units)
   rows.sort_by(row => runs.size - row.short_if_never_paid)
   rows.sort_by(row => row.short_if_paid_now)
 

@@ -6,7 +6,7 @@ import ./forecast { RunCount, batch_count, first_run_of, short_run_count }
 import ./invoices { paid_in_full_on }
 import ./money { Euros }
 import ./payroll { Payslip, payslip }
-import ./plan { Plan }
+import ./plan { OpenInvoice, Plan }
 import ./simulation { Run, Simulation }
 import ./what_if { WhatIf, outcomes_bound_the_risk }
 
@@ -41,6 +41,19 @@ spec fn short_count_if(
   )
 }
 
+// The first of these to differ decides: what a payment helps, what a loss hurts, the total, and the
+// place in the plan.
+spec fn is_called_before(a: InvoiceOutlook, b: InvoiceOutlook, open: [OpenInvoice]) -> Bool {
+  a_total = open.get(a.invoice)?.total else return false
+  b_total = open.get(b.invoice)?.total else return false
+  if a.short_if_paid_now != b.short_if_paid_now { return a.short_if_paid_now < b.short_if_paid_now }
+  if a.short_if_never_paid != b.short_if_never_paid {
+    return a.short_if_never_paid > b.short_if_never_paid
+  }
+
+  if a_total != b_total { a_total > b_total } else { a.invoice <= b.invoice }
+}
+
 pub fn make_chase(simulation: Simulation, runs: RunCount) -> Chase uses nothing {
   // The headline risk is the forecast's.
   spec planned_pay = payslip(simulation.plan.pay.gross, simulation.plan.payroll_taxes)
@@ -61,6 +74,11 @@ pub fn make_chase(simulation: Simulation, runs: RunCount) -> Chase uses nothing 
   // Being paid now never adds to the risk, and never being paid never lowers it.
   claim every row in result.invoices {
     row.short_if_paid_now <= result.short_runs <= row.short_if_never_paid
+  }
+
+  // No row is above one that's more worth a call.
+  claim every later, row in result.invoices {
+    every earlier in 0..later { is_called_before(result.invoices[earlier], row, open) }
   }
 
   pay = payslip(simulation.plan.pay.gross, simulation.plan.payroll_taxes)
