@@ -77,7 +77,7 @@ Whom to chase
 - `chase` plays the forecast's runs, and counts both ways to be short.
 - "Paid by" is the first day by which the whole total is in, in at least 50% (median) or 95% (bad) of runs, or `unpaid` if the forecast has no such day. So an invoice that's only partly promised is always `unpaid`, and one for 0.00 is paid by the first day.
 - "Short if" changes that invoice alone, in every run: its whole total comes on the first day, after that day's outgoings, or none of it ever comes.
-- Fewest runs short if paid now comes first, then most runs short if never paid, then the plan's order. That goes by the counts of runs, and not by the rounded shares.
+- Fewest runs short if paid now comes first, then most runs short if never paid, then the larger total, then the plan's order. That goes by the counts of runs, and not by the rounded shares.
 
 Plans
 - Unknown fields, fractions of a cent and unlisted clients are refused. So is an invoice number, client or contract that's listed twice, even with other capitals or a stray space at its end.

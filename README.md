@@ -67,7 +67,7 @@ A plan is refused if `done_this_month` is more than the month's calendar days be
 
 "Paid by" is the first day by which the whole total is in, in at least 50% (median) or 95% (bad) of runs. It's `unpaid` if the forecast has no such day. "Short if" is the share of runs that are short if that invoice alone comes in full on the first day, after that day's outgoings, or never comes at all.
 
-Call from the top. The invoice that helps most if it's paid now comes first, and in a tie, the one that hurts most if it's lost.
+Call from the top. The invoice that helps most if it's paid now comes first, and in a tie, the one that hurts most if it's lost. Where both tie, the larger total comes first, and then the one that you listed first.
 
 ## What clients promise
 
@@ -142,10 +142,11 @@ In `chase`:
 - **Its count of short runs is the forecast's,** and each open invoice has one row.
 - **"Short if" counts exactly the runs that are short,** in either way, with that invoice's receipts taken out, and for "paid now", its total put in after the first day's outgoings.
 - **No "Short if paid now" is above the forecast's share of short runs, and no "Short if never paid" is below it.**
+- **The rows are in the order** that [Whom to chase](#whom-to-chase) gives.
 
 ## What's only tested
 
-Besides what's named above, these are only tested: the cash ranges and medians, the worst run, picking the risky dates and the date when the risk passes your limit, `chase`'s "Paid by" days and the order of its rows, reading plans and options, all the printed text (with the hint to raise `test_up_to`, the reminder of earlier payroll taxes, and `replay`'s last line), the exit codes, and that a seed repeats.
+Besides what's named above, these are only tested: the cash ranges and medians, the worst run, picking the risky dates and the date when the risk passes your limit, `chase`'s "Paid by" days, reading plans and options, all the printed text (with the hint to raise `test_up_to`, the reminder of earlier payroll taxes, and `replay`'s last line), the exit codes, and that a seed repeats.
 
 Runs of random plans are compared with a separate day-by-day model of the contracts won, the diary, invoices, promises, taxes, cash, advised pay and whom to chase, and forecasts with their runs played one at a time. The rest has examples that were worked out by hand, including one whole report whose runs are all alike and one whose runs differ.
 

@@ -92,7 +92,11 @@ pub fn make_chase(simulation: Simulation, runs: RunCount) -> Chase uses nothing 
     short_if_never_paid: tally.invoices[at].short_if_never_paid,
   })
 
-  invoices.sort_by(row => (row.short_if_paid_now, -row.short_if_never_paid, row.invoice))
+  invoices.sort_by(row => {
+    total = simulation.plan.invoices[row.invoice].total
+    (row.short_if_paid_now, -row.short_if_never_paid, -total.units, row.invoice)
+  })
+
   Chase { runs, short_runs: tally.short_runs, invoices }
 }
 
