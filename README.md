@@ -29,6 +29,8 @@ The report goes on with each month's cash range, the risky dates and what's due 
 
 Give `replay` the same `--seed` and `--pay` as the forecast. The exit code is 0 for a report, whatever its risk, 1 for a mistake in the plan, 2 for a bad option or an unreadable file, and 3 if the output couldn't be written.
 
+Every tested pay is tried on every run, so a small `test_step` is slow over many runs or months. A step of 1 can take minutes where 100 takes seconds.
+
 The example's tax figures aren't advice. [NOTES.md](NOTES.md) lists what the simulation assumes.
 
 ## Starting in mid-month

@@ -30,6 +30,10 @@
     { "name": "VAT for January so far", "amount": 480.00, "due": "2027-02-20" }
   ],
 
+  // A partial first month gets its share of each days_per_month, here and in a contract. If you know
+  // the whole days that you've already worked that month, add beside it: "done_this_month": 3
+  // That one limit then has what's left of it instead, so count a contract's days here too. They
+  // can't be more than the month's days before the start.
   "work": {
     "weekdays": ["mon", "tue", "wed", "thu", "fri"],
     "days_per_month": 16,   // The most that you can sell in a month.
@@ -76,6 +80,9 @@
   // share of the days isn't done by then, the interim waits until it is. A job that's finished
   // first has just one invoice. Once you've sent the interim, remove it, take it off the price,
   // and list it in invoices, with its VAT in taxes_owed.
+  //
+  // If the job is under way, give its interim the days worked before the start: "days_done": 16
+  // They count toward the interim's share alone. days and most_days still mean what's left.
   "contracts": [
     {
       "name": "Support", "client": "Kask OÜ", "chance_percent": 100,
@@ -111,7 +118,8 @@
 
   // The total leaves your account, and vat is the part of it that you can deduct. A bill repeats
   // once, weekly, monthly, quarterly or yearly. Enter an overdue bill without vat if that was
-  // deducted already.
+  // deducted already. A recurring bill's dates before the start count as paid, so if one is
+  // overdue, enter it again as once.
   "bills": [
     { "name": "Desk", "total": 310.00, "vat": 60.00, "due": "2027-01-05", "repeats": "monthly" },
     { "name": "Accountant", "total": 124.00, "vat": 24.00, "due": "2027-01-15", "repeats": "monthly" },

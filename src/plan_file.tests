@@ -163,9 +163,19 @@ test "only a contract with a monthly limit has days done of it" {
     == `contract "Prototype": done_this_month needs days_per_month`
 }
 
+test "the days done in the example's comments can be added where they say" {
+  (_, some(of_month)) = example_text.cut_text("add beside it: ") else panic("it's explained")
+  limit = each(`"days_per_month": 16,`, `"days_per_month": 5,`)
+  expect complaint(limit, "{limit} {of_month.lines()[0]},") == "accepted"
+
+  (_, some(of_job)) = example_text.cut_text("before the start: ") else panic("it's explained")
+  expect interim_complaint(`"fixed": 15000 },`, "2027-02-28", "40, {of_job.lines()[0]}")
+    == "accepted"
+}
+
 test "a mistake is refused with its line and its reason" {
   expect complaint(`never_paid"`, `never_payed"`)
-    == `"clients[3]": line 51: never_payed isn't allowed here. Did you mean never_paid?`
+    == `"clients[3]": line 55: never_payed isn't allowed here. Did you mean never_paid?`
   expect complaint(`"months": 12,`, `"months": 12`)
     == "must be JSON, but has a syntax error at line 5, column 3"
   expect complaint(`"months": 12,`, "") == `line 2: "months": is needed`
@@ -175,15 +185,15 @@ test "a mistake is refused with its line and its reason" {
   expect complaint(`"test_step": 100`, `"test_step": 0.01`)
     == `line 10: "pay": test_step must reach test_up_to in 10,000 steps`
   expect complaint("2027-02-24", "2027-02-30")
-    == `line 37: "work.days_off[0].from": must be a date, such as 2026-01-02`
+    == `line 41: "work.days_off[0].from": must be a date, such as 2026-01-02`
   expect complaint("[0, 2, 7, 15]", "[]")
-    == `line 50: "clients[2]": past_delays is empty, so give a guess for a new client`
+    == `line 54: "clients[2]": past_delays is empty, so give a guess for a new client`
   expect complaint("930.00", "930.001")
-    == `line 64: "invoices[0].total": must have at most 2 digits after the point`
-  expect complaint("930.00", "-1") == `line 64: "invoices[0].total": must be 0 to 1000000000`
+    == `line 68: "invoices[0].total": must have at most 2 digits after the point`
+  expect complaint("930.00", "-1") == `line 68: "invoices[0].total": must be 0 to 1000000000`
   expect complaint(`"per_day": 480`, `"fixed": 480`)
-    == `line 80: "contracts[0]": until is only for work that's priced per day`
+    == `line 87: "contracts[0]": until is only for work that's priced per day`
   expect complaint(`"most_days": 20`, `"most_days": 2`)
-    == `line 100: "contracts[3]": most_days is less than days`
-  expect complaint("Desk", `\u001b`) == `line 116: "bills[0].name": can't have control characters`
+    == `line 107: "contracts[3]": most_days is less than days`
+  expect complaint("Desk", `\u001b`) == `line 124: "bills[0].name": can't have control characters`
 }
