@@ -31,10 +31,10 @@ cat > plan.jsonc << END
       "interim": {"date": "2027-01-01", "percent": 89.99}}')
     $(repeat 100 '{"name": "U&", "client": "&", "chance_percent": 100, "days": 36500, \
       "price": {"fixed": '$most'}, "start": "2036-01-01", "days_per_month": 1, \
-      "interim": {"date": "9999-12-31", "percent": 99.99}}')
+      "interim": {"date": "9999-12-31", "percent": 99.99, "days_done": 36500}}')
     $(repeat 100 '{"name": "&", "client": "&", "chance_percent": 80, "days": 36500, \
       "price": {"per_day": '$most'}, "start": "0000-01-01", "latest_start": "2027-01-01", \
-      "days_per_month": 1}')
+      "days_per_month": 1, "done_this_month": 0}')
   ],
   "bills": [$(repeat 10 '{"name": "&", "total": '$most', "due": "0000-01-01", "repeats": "weekly"}')]
 }
