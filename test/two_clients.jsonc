@@ -1,4 +1,4 @@
-// Nothing here is left to chance. Tests add the contracts.
+// Nothing here is left to chance. Tests add the contracts, invoices and bills.
 {
   "start": "2027-02-01", "months": 4, "cash": 7000, "floor": 500, "risk_limit_percent": 5,
   "pay": { "gross": 2000, "day": 27, "test_up_to": 4000, "test_step": 500 },
@@ -13,6 +13,5 @@
   "clients": [
     { "name": "Tamm", "terms_days": 14, "past_delays": [5] },
     { "name": "Koivu", "terms_days": 7, "past_delays": [0], "vat_percent": 0 }
-  ],
-  "contracts": []
+  ]
 }
