@@ -3,9 +3,15 @@ import ./money { Percent }
 import ./random_plans { days_after, random_plan }
 import ./samples { example_text }
 
-// What's wrong with the example once `from` is replaced by `to`.
+// The example with `from` replaced by `to`. The test fails if there's nothing to replace.
+fn edited_example(from: Str, to: Str) -> Text {
+  expect example_text.contains(from)
+  example_text.replace(from, to)
+}
+
+// What's wrong with the example after that edit.
 fn complaint(from: Str, to: Str) -> Text {
-  _ = parse(example_text.replace(from, to)) catch e { return e.message }
+  _ = parse(edited_example(from, to)) catch e { return e.message }
   "accepted"
 }
 
@@ -65,7 +71,7 @@ fn parts_complaint(most_days_late: Int, parts: [(Str, Str)]) -> Text {
 
 test "the promise in the example's comments can be added to its first invoice" {
   lines = example_text.lines().filter_map(line => line.strip_prefix("  //   "))
-  plan = parse(example_text.replace(`"2026-10-15"`, "\"2026-10-15\", {lines.join("")}"))
+  plan = parse(edited_example(`"2026-10-15"`, "\"2026-10-15\", {lines.join("")}"))
   expect plan.invoices[0].promise is some(promise) and promise.rest_of(930) == 130
 }
 
@@ -102,10 +108,16 @@ fn interim_complaint(after: Str, date: Str, percent: Str) -> Text {
   complaint(after, "{after} \"interim\": \{\"date\": \"{date}\", \"percent\": {percent}},")
 }
 
+// The example, with a good interim that also has this field.
+fn interim_field_complaint(field: Str) -> Text {
+  price = `"fixed": 15000 },`
+  complaint(price, price + `"interim": {"date": "2027-02-28", "percent": 40, ` + field + "},")
+}
+
 test "the interim in the example's comments can be added to its first fixed price" {
   (_, some(rest)) = example_text.cut_text("one interim invoice: ") else panic("it's explained")
   price = `"fixed": 15000 },`
-  plan = parse(example_text.replace(price, "{price} {rest.lines()[0]},"))
+  plan = parse(edited_example(price, "{price} {rest.lines()[0]},"))
   expect plan.contracts[1].interim?.percent == 40
 }
 
@@ -132,10 +144,8 @@ test "an interim may be dated on any day from the plan's start" {
 }
 
 test "an interim may have 0 to 36,500 whole days done" {
-  price = `"fixed": 15000 },`
-  expect interim_complaint(price, "2027-02-28", `40, "days_done": ` + each("0", "36500"))
-    == "accepted"
-  expect interim_complaint(price, "2027-02-28", `40, "days_done": ` + each("-1", "36501", "1.5"))
+  expect interim_field_complaint(`"days_done": ` + each("0", "36500")) == "accepted"
+  expect interim_field_complaint(`"days_done": ` + each("-1", "36501", "1.5"))
     .contains(`"contracts[1].interim.days_done": must `)
 }
 
@@ -169,31 +179,51 @@ test "the days done in the example's comments can be added where they say" {
   expect complaint(limit, "{limit} {of_month.lines()[0]},") == "accepted"
 
   (_, some(of_job)) = example_text.cut_text("before the start: ") else panic("it's explained")
-  expect interim_complaint(`"fixed": 15000 },`, "2027-02-28", "40, {of_job.lines()[0]}")
-    == "accepted"
+  expect interim_field_complaint(of_job.lines()[0]) == "accepted"
 }
 
-test "a mistake is refused with its line and its reason" {
+// The number of the example's first line that has this text.
+fn line_of(text: Str) -> Int {
+  1 + (example_text.lines().find_where(line => line.contains(text)) else panic("it's there"))
+}
+
+fn on_line(line: Int, reason: Str) -> Text { "line {line}: {reason}" }
+
+test "a mistake in the JSON or in one value is refused with its line and its reason" {
   expect complaint(`never_paid"`, `never_payed"`)
-    == `"clients[3]": line 55: never_payed isn't allowed here. Did you mean never_paid?`
+    == `"clients[3]": `
+      + on_line(line_of(`never_paid"`), "never_payed isn't allowed here. Did you mean never_paid?")
   expect complaint(`"months": 12,`, `"months": 12`)
-    == "must be JSON, but has a syntax error at line 5, column 3"
-  expect complaint(`"months": 12,`, "") == `line 2: "months": is needed`
-  expect complaint("2027-01-11", "9999-12-01") == "line 2: the forecast must end by the year 9999"
-  expect complaint(`"test_step": 100`, `"test_step": 0`)
-    == `line 10: "pay": test_step must be above 0`
-  expect complaint(`"test_step": 100`, `"test_step": 0.01`)
-    == `line 10: "pay": test_step must reach test_up_to in 10,000 steps`
+    == "must be JSON, but has a syntax error at line {line_of(`"cash"`)}, column 3"
   expect complaint("2027-02-24", "2027-02-30")
-    == `line 41: "work.days_off[0].from": must be a date, such as 2026-01-02`
-  expect complaint("[0, 2, 7, 15]", "[]")
-    == `line 54: "clients[2]": past_delays is empty, so give a guess for a new client`
+    == on_line(line_of("2027-02-24"), `"work.days_off[0].from": must be a date, such as 2026-01-02`)
   expect complaint("930.00", "930.001")
-    == `line 68: "invoices[0].total": must have at most 2 digits after the point`
-  expect complaint("930.00", "-1") == `line 68: "invoices[0].total": must be 0 to 1000000000`
+    == on_line(line_of("930.00"), `"invoices[0].total": must have at most 2 digits after the point`)
+  expect complaint("930.00", "-1")
+    == on_line(line_of("930.00"), `"invoices[0].total": must be 0 to 1000000000`)
+  expect complaint("Desk", `\u001b`)
+    == on_line(line_of("Desk"), `"bills[0].name": can't have control characters`)
+}
+
+test "a mistake in a whole object is refused with the line where that opens" {
+  plan_line = line_of(`{`)
+  expect complaint(`"months": 12,`, "") == on_line(plan_line, `"months": is needed`)
+  expect complaint("2027-01-11", "9999-12-01")
+    == on_line(plan_line, "the forecast must end by the year 9999")
+
+  expect complaint(`"test_step": 100`, `"test_step": 0`)
+    == on_line(line_of(`"pay"`), `"pay": test_step must be above 0`)
+  expect complaint(`"test_step": 100`, `"test_step": 0.01`)
+    == on_line(line_of(`"pay"`), `"pay": test_step must reach test_up_to in 10,000 steps`)
+
+  koivu_line = line_of(`"name": "Koivu Oy"`)
+  expect complaint("[0, 2, 7, 15]", "[]")
+    == on_line(koivu_line, `"clients[2]": past_delays is empty, so give a guess for a new client`)
+
+  // A contract opens on the line above its name.
+  support_line = line_of(`"Support"`) - 1
   expect complaint(`"per_day": 480`, `"fixed": 480`)
-    == `line 87: "contracts[0]": until is only for work that's priced per day`
+    == on_line(support_line, `"contracts[0]": until is only for work that's priced per day`)
   expect complaint(`"most_days": 20`, `"most_days": 2`)
-    == `line 107: "contracts[3]": most_days is less than days`
-  expect complaint("Desk", `\u001b`) == `line 124: "bills[0].name": can't have control characters`
+    == on_line(line_of(`"Prototype"`) - 1, `"contracts[3]": most_days is less than days`)
 }
