@@ -2,8 +2,8 @@
 import json
 import server/scenarios { CommandResult, run_command, write_file }
 import ./money { Amount, Percent }
-import ./plan { Contract, DaysOff, Interim, OpenInvoice, Part, Plan, Promise, TaxOwed, Wait }
-import ./samples { bill, certain_plan, certain_text, contract, date, invoice, part }
+import ./plan { Bill, Contract, DaysOff, Interim, OpenInvoice, Part, Plan, Promise, TaxOwed, Wait }
+import ./samples { bill, certain_plan, certain_text, contract, date, example_plan, invoice, part }
 
 // Plans.
 const one_month_text: Str = embed "../test/one_month.jsonc"
@@ -37,6 +37,11 @@ const client_days_done_replay: Str = embed "../test/client_days_done.replay"
 const own_days_done_replay: Str = embed "../test/own_days_done.replay"
 const under_way_replay: Str = embed "../test/under_way.replay"
 const tied_chase: Str = embed "../test/tied.chase"
+const bills_replay: Str = embed "../test/bills.replay"
+const same_day_replay: Str = embed "../test/same_day.replay"
+const no_pay_day_forecast: Str = embed "../test/no_pay_day.forecast"
+const below_floor_forecast: Str = embed "../test/below_floor.forecast"
+const uncertain_chase: Str = embed "../test/uncertain.chase"
 
 fn with_tool(scene: fn()) {
   scenarios.run(main, autostart: false, files: [("certain", certain_text)], scene)
@@ -535,5 +540,113 @@ test "where both counts tie, chase lists the larger total first" with scenarios 
     ]
     write_plan(plan)
     expect run_command("chase plan --runs 20") == CommandResult { stdout: tied_chase }
+  })
+}
+
+test "a replay has each bill on its dates, and an overdue one only if it's once" with scenarios {
+  with_tool(() => {
+    audit = contract("Audit", "Tamm", :per_day(500), days: 4)
+    var plan = Plan { ..two_client_plan(), months: 3, cash: 9000 }
+    plan.contracts = [Contract { ..audit, name: "Lost", chance_percent: 0 }, audit]
+    plan.bills = [
+      Bill { ..bill("Cleaner", 30, "2027-01-26", :weekly), until: date("2027-02-16") },
+      bill("Desk", 248, "2026-12-31", :monthly, vat: 48),
+      bill("Accountant", 300, "2026-12-15", :quarterly),
+      bill("Insurance", 640, "2025-04-03", :yearly),
+      bill("Domain", 20, "2027-01-30", :yearly),
+      bill("Repair", 75, "2027-01-12", :once),
+    ]
+    write_plan(plan)
+    expect run_command("replay plan") == CommandResult { stdout: bills_replay }
+  })
+}
+
+test "one day's outgoings keep their order, and its receipt comes last" with scenarios {
+  with_tool(() => {
+    var plan = Plan { ..two_client_plan(), months: 2, cash: 4500 }
+    plan.pay.day = 19
+    plan.payroll_taxes.due_day = 19
+    plan.vat.due_day = 19
+    plan.taxes_owed = [TaxOwed { name: "Land tax", amount: 90, due: date("2027-03-19") }]
+    plan.contracts = [contract("Audit", "Tamm", :per_day(500), days: 4)]
+    plan.bills = [bill("Laptop", 900, "2027-03-19", :once)]
+    write_plan(plan)
+    expect run_command("replay plan") == CommandResult { stdout: same_day_replay }
+  })
+}
+
+test "the whole report, for a single day that isn't a pay day" with scenarios {
+  with_tool(() => {
+    write_plan(Plan { ..two_client_plan(), start: date("2027-02-28"), months: 1 })
+    expect run_command("forecast plan --runs 20") == CommandResult { stdout: no_pay_day_forecast }
+  })
+}
+
+test "the whole report, for cash that opens a cent below the floor" with scenarios {
+  with_tool(() => {
+    var plan = Plan { ..two_client_plan(), months: 2, cash: 499.99 }
+    plan.pay.test_step = 400
+    plan.payroll_taxes = example_plan().payroll_taxes
+    plan.invoices = [invoice("61", "Koivu", 9000, "2027-02-01")]
+    write_plan(plan)
+    expect run_command("forecast plan --runs 20") == CommandResult { stdout: below_floor_forecast }
+  })
+}
+
+test "a seed's chase stays the same, with every kind of luck and uneven batches" with scenarios {
+  with_tool(() => {
+    signed = Contract {
+      ..contract("Warehouse", "Tamm", :fixed(4000), days: 10),
+      most_days: 20,
+      interim: Interim { date: date("2027-02-10"), percent: 40, days_done: 2 },
+    }
+
+    offer = Contract {
+      ..contract("Training", "Koivu", :per_day(500), days: 2),
+      chance_percent: 50,
+      latest_start: date("2027-04-01"),
+      most_days: 6,
+    }
+
+    parts = [part("2027-01-28", 1000), part("2027-03-01", 2000)]
+    promise = Promise { chance_percent: 90, most_days_late: 9, parts }
+    var plan = Plan { ..two_client_plan(), cash: 5000, contracts: [signed, offer] }
+    plan.clients[0].past_delays = [0, 5, 20, 45]
+    plan.clients[0].never_paid = 1
+    plan.clients[1].past_delays = [0, 10, 30]
+    plan.invoices = [
+      OpenInvoice { ..invoice("71", "Tamm", 3000, "2027-01-20"), promise },
+      invoice("72", "Koivu", 1500, "2027-02-10"),
+      invoice("73", "Tamm", 1240, "2027-01-29"),
+    ]
+    write_plan(plan)
+    expect run_command("chase plan --runs 37 --seed 7") == CommandResult { stdout: uncertain_chase }
+  })
+}
+
+test "each command names an old offer first, and a promise before done_this_month" with scenarios {
+  with_tool(() => {
+    helpdesk = contract("Helpdesk", "Tamm", :per_day(500), days: 4)
+    tender = Contract { ..helpdesk, name: "Tender", chance_percent: 60, start: date("2027-02-15") }
+    var plan = Plan { ..two_client_plan(), contracts: [helpdesk, tender] }
+    plan.work.done_this_month = 1
+    plan.invoices = [invoice("2027-081", "Tamm", 500, "2027-02-10")]
+    plan.invoices[0].promise = Promise { parts: [] }
+    expect refusal_of(plan).starts_with(`runway: invoice "2027-081": `)
+
+    plan.contracts = [
+      Contract { ..helpdesk, interim: Interim { date: date("2027-03-01"), percent: 40 } },
+      Contract { ..tender, start: date("2027-01-15") },
+    ]
+    expect refusal_of(plan).starts_with(`runway: contract "Tender" had to start`)
+  })
+}
+
+test "each command refuses done_this_month on a contract with no limit" with scenarios {
+  with_tool(() => {
+    var retainer = contract("Retainer", "Tamm", :per_day(500), days: 4)
+    retainer.done_this_month = 0
+    expect refusal_of(Plan { ..two_client_plan(), contracts: [retainer] })
+      .starts_with(`runway: contract "Retainer": `)
   })
 }

@@ -1,7 +1,8 @@
 import random
 import ./money { Percent }
+import ./plan { Client, Interim, OpenInvoice }
 import ./random_plans { days_after, random_plan }
-import ./samples { example_text }
+import ./samples { certain_plan, contract, date, example_text, invoice }
 
 // The example with `from` replaced by `to`. The test fails if there's nothing to replace.
 fn edited_example(from: Str, to: Str) -> Text {
@@ -226,4 +227,50 @@ test "a mistake in a whole object is refused with the line where that opens" {
     == on_line(support_line, `"contracts[0]": until is only for work that's priced per day`)
   expect complaint(`"most_days": 20`, `"most_days": 2`)
     == on_line(line_of(`"Prototype"`) - 1, `"contracts[3]": most_days is less than days`)
+}
+
+fn is_refused_for(plan: Plan, mistake: Str) -> Bool {
+  _ = parse(json.encode(plan)) catch e { return e.message.starts_with(mistake) }
+  false
+}
+
+test "of several mistakes, the kind decides which is named, and not the place in the plan" {
+  job = contract("Job", "Kask", :per_day(500), days: 4)
+  open = invoice("1", "Kask", 100, "2027-02-10")
+  var plan = certain_plan()
+  plan.work.done_this_month = 1
+  plan.clients.push(Client { ..plan.clients[0], name: "KASK" })
+  plan.invoices = [
+    OpenInvoice { ..open, promise: Promise { parts: [] } },
+    OpenInvoice { ..open, number: "2", client: "Nobody" },
+    open,
+  ]
+  plan.contracts = [
+    Contract { ..job, done_this_month: 0 },
+    Contract { ..job, name: "Split", interim: Interim { date: plan.start, percent: 40 } },
+    Contract { ..job, name: "Old", chance_percent: 60, start: date("2027-01-15") },
+    Contract { ..job, name: "Stray", client: "Nobody" },
+    job,
+  ]
+
+  // Each mistake is taken out once it has been named.
+  expect is_refused_for(plan, `invoice "1" is listed twice`)
+  plan.invoices.remove(2)
+  expect is_refused_for(plan, `client "KASK" is listed twice`)
+  plan.clients.remove(2)
+  expect is_refused_for(plan, `contract "Job" is listed twice`)
+  plan.contracts.remove(4)
+  expect is_refused_for(plan, `invoice "2": "Nobody" isn't among the clients`)
+  plan.invoices.remove(1)
+  expect is_refused_for(plan, `contract "Stray": "Nobody" isn't among the clients`)
+  plan.contracts.remove(3)
+  expect is_refused_for(plan, `contract "Old" had to start`)
+  plan.contracts.remove(2)
+  expect is_refused_for(plan, `contract "Split": an interim`)
+  plan.contracts.remove(1)
+  expect is_refused_for(plan, `invoice "1": its promise`)
+  plan.invoices.remove(0)
+  expect is_refused_for(plan, "work: done_this_month")
+  plan.work.done_this_month = none
+  expect is_refused_for(plan, `contract "Job": done_this_month`)
 }
