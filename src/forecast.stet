@@ -21,15 +21,14 @@ pub data Range { bad: Euros, median: Euros, good: Euros }
 pub data MonthOutlook { lowest: Range, closing: Range }
 
 // How many runs are below the floor at some point in a day, and how many for the first time.
-pub data DayRisk { short_runs: Int = 0, newly_short_runs: Int = 0 }
+pub data DayRisk { dipping_runs: Int = 0, first_dips: Int = 0 }
 
 // The runs that dip on any of these days, which begin with the forecast's first.
-spec fn ever_short(days: [DayRisk]) -> Int { days.sum(risk => risk.newly_short_runs) }
+spec fn runs_dipped(days: [DayRisk]) -> Int { days.sum(risk => risk.first_dips) }
 
 pub data LowPoint { balance: Euros, run: Int, day: Day }
 
-// `short_runs`, `months`, `days` and `worst` are for the planned pay. The last three describe the
-// bank account, so only `short_runs` and the trials count the taxes that are still owed at the end.
+// `short_runs`, `months`, `days` and `worst` are for the planned pay.
 pub data Forecast {
   runs: RunCount,
   short_runs: Int,
@@ -41,16 +40,16 @@ pub data Forecast {
 }
 
 // The runs that have dipped on or before this day, whether or not they've recovered.
-pub fn Forecast.short_runs_by(self, day: Day) -> Int {
-  claim result == ever_short(@days[..=day])
+pub fn Forecast.runs_dipped_by(self, day: Day) -> Int {
+  claim result == runs_dipped(@days[..=day])
 
-  @days[..=day].sum(risk => risk.newly_short_runs)
+  @days[..=day].sum(risk => risk.first_dips)
 }
 
 // The day on which most runs are below the floor, or the first of them if there's a tie. Returns
-// none if no run is short in that month.
+// none if no run dips in that month.
 pub fn Forecast.riskiest_day(self, month: Month) -> Day? {
-  counts = @days[month.first_day..=month.last_day].map(risk => risk.short_runs)
+  counts = @days[month.first_day..=month.last_day].map(risk => risk.dipping_runs)
   most = try counts.max()
   if most == 0 { none } else { month.first_day + try counts.find(most) }
 }
@@ -75,8 +74,7 @@ pub spec fn short_run_count(simulation: Simulation, first: Size, end: Size, pay:
   )
 }
 
-// Whether `risk` counts those of the runs that are short on this day, and those that weren't
-// before.
+// Whether `risk` counts those of the runs that dip on this day, and those that hadn't before.
 spec fn is_risk_on(
   day: Day,
   risk: DayRisk,
@@ -86,10 +84,10 @@ spec fn is_risk_on(
   pay: Payslip,
 ) -> Bool {
   floor = simulation.plan.floor
-  risk.short_runs == range_list(first, end).count(
-    run => played_ledger(simulation, run) is some(ledger) and ledger.is_short_on(day, pay, floor)
+  risk.dipping_runs == range_list(first, end).count(
+    run => played_ledger(simulation, run) is some(ledger) and ledger.dips_on(day, pay, floor)
   )
-    and risk.newly_short_runs == range_list(first, end).count(
+    and risk.first_dips == range_list(first, end).count(
       run => played_ledger(simulation, run) is some(ledger)
         and ledger.first_dips_on(day, pay, floor)
     )
@@ -111,7 +109,7 @@ pub fn make_forecast(simulation: Simulation, runs: RunCount) -> Forecast uses no
   // The headline risks and the risky dates count the same runs, at the planned pay.
   spec planned_pay = payslip(simulation.plan.pay.gross, simulation.plan.payroll_taxes)
   claim result.short_runs == short_run_count(simulation, 1, runs + 1, planned_pay)
-  claim ever_short(result.days) == dipping_run_count(simulation, 1, runs + 1, planned_pay)
+  claim runs_dipped(result.days) == dipping_run_count(simulation, 1, runs + 1, planned_pay)
   claim result.days.size == simulation.calendar.day_count()
   claim every day, risk in result.days {
     is_risk_on(day, risk, simulation, 1, runs + 1, planned_pay)

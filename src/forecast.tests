@@ -14,9 +14,9 @@ test "a run that recovers still counts as short" {
 
   // Cash is 272 from March 20, and 2,752 from the evening of March 24.
   expect forecast.worst == LowPoint { balance: 272, run: 1, day: 47 }
-  expect forecast.days[46..53].map(risk => risk.short_runs) == [0, 3, 3, 3, 3, 3, 0]
+  expect forecast.days[46..53].map(risk => risk.dipping_runs) == [0, 3, 3, 3, 3, 3, 0]
   expect forecast.months[1].closing.bad == 1952
-  expect forecast.short_runs_by(46) == 0 and forecast.short_runs_by(58) == 3
+  expect forecast.runs_dipped_by(46) == 0 and forecast.runs_dipped_by(58) == 3
   expect forecast.sustainable == PayTrial { gross: 750, short_runs: 0, median_closing: 2477 }
 }
 
@@ -27,7 +27,7 @@ test "cash that's exactly at the floor isn't short, and a cent less is" {
 
   below = make_forecast(Simulation(Plan { ..certain_plan(), floor: 212.01 }, 1), 3)
   expect below.days[..88].all(risk => risk == DayRisk {})
-  expect below.days[88] == DayRisk { short_runs: 3, newly_short_runs: 3 }
+  expect below.days[88] == DayRisk { dipping_runs: 3, first_dips: 3 }
   expect below.sustainable?.gross == 750
 }
 
@@ -46,7 +46,7 @@ test "the risk is near the one that's worked out by hand" {
   // Cash dips only if invoice 7 comes after February's pay, which one delay in four does.
   var plan = Plan { ..certain_plan(), months: 1, floor: 1000 }
   plan.clients[0].past_delays = [0, 5, 10, 29, 30]
-  expect 900 < make_forecast(Simulation(plan, 1), 4000).short_runs_by(27) < 1100
+  expect 900 < make_forecast(Simulation(plan, 1), 4000).runs_dipped_by(27) < 1100
 }
 
 test "a forecast is what its runs add up to, played one at a time" (seed: Int) {
@@ -73,7 +73,7 @@ test "a forecast is what its runs add up to, played one at a time" (seed: Int) {
     if trial.short_runs * 100 <= 21 * plan.risk_limit_percent.to_int(:down) { best = trial }
     if trial.gross == plan.pay.gross {
       expect forecast.short_runs == trial.short_runs
-      expect forecast.short_runs_by(forecast.days.size - 1) == 21 - never_dip.size
+      expect forecast.runs_dipped_by(forecast.days.size - 1) == 21 - never_dip.size
     }
 
     // More pay is never safer.
@@ -85,7 +85,7 @@ test "a forecast is what its runs add up to, played one at a time" (seed: Int) {
   planned = payslip(plan.pay.gross, plan.payroll_taxes)
   runs = ledgers.map(ledger => ledger.daily_balances(planned, forecast.days.size))
   for day, risk in forecast.days {
-    expect risk.short_runs == runs.count(run => run[day].lowest < plan.floor)
+    expect risk.dipping_runs == runs.count(run => run[day].lowest < plan.floor)
   }
 
   for at, month in simulation.months {
@@ -96,7 +96,7 @@ test "a forecast is what its runs add up to, played one at a time" (seed: Int) {
       .filter_map(run => run[month.first_day..=month.last_day].map(day => day.lowest).min())
       .sorted()
     expect forecast.months[at].lowest == Range { bad: lows[1], median: lows[10], good: lows[19] }
-    expect forecast.short_runs_by(month.last_day)
+    expect forecast.runs_dipped_by(month.last_day)
       == runs.count(run => run[..=month.last_day].any(day => day.lowest < plan.floor))
   }
 

@@ -1,5 +1,8 @@
 // The bank account in one run, and the taxes that are still owed at its end. A ledger says when pay
 // leaves, but not how much, so that every tested pay can be tried on the very same run.
+//
+// In every module, a "dip" is a balance below the floor. A "short" run either dips or can't cover
+// its taxes still owed and keep the floor.
 import ./calendar { Day }
 import ./money { Euros }
 import ./payroll { Payslip }
@@ -148,13 +151,12 @@ pub spec fn Ledger.is_balance_on(self, day: Day, pay: Payslip, found: DayBalance
 }
 
 // Whether cash is below the floor as the day begins, or after any of its entries.
-pub spec fn Ledger.is_short_on(self, day: Day, pay: Payslip, floor: Euros) -> Bool {
+pub spec fn Ledger.dips_on(self, day: Day, pay: Payslip, floor: Euros) -> Bool {
   any count in @count_before(day)..=@count_before(day + 1) { @balance_after(count, pay) < floor }
 }
 
 pub spec fn Ledger.first_dips_on(self, day: Day, pay: Payslip, floor: Euros) -> Bool {
-  @is_short_on(day, pay, floor)
-    and every earlier in 0..day { not @is_short_on(earlier, pay, floor) }
+  @dips_on(day, pay, floor) and every earlier in 0..day { not @dips_on(earlier, pay, floor) }
 }
 
 // No dip falls between two days, so the days' lows tell the same story as `dips_below`.
@@ -167,7 +169,7 @@ pub proof fn daily_lows_show_every_dip(
   require days.size > 0, every entry in ledger.entries { 0 <= entry.day < days.size }
   require every day in 0..days.size { ledger.is_balance_on(day, pay, days[day]) }
   claim every day in 0..days.size {
-    ledger.is_short_on(day, pay, floor) == (days[day].lowest < floor)
+    ledger.dips_on(day, pay, floor) == (days[day].lowest < floor)
   }
 
   claim ledger.dips_below(pay, floor) == any day in 0..days.size { days[day].lowest < floor }
@@ -180,7 +182,7 @@ proof fn each_balance_has_a_day(ledger: Ledger, pay: Payslip, floor: Euros, end:
   claim if (any count in ledger.count_before(0)..=ledger.count_before(end) {
     ledger.balance_after(count, pay) < floor
   }) {
-    any day in 0..end { ledger.is_short_on(day, pay, floor) }
+    any day in 0..end { ledger.dips_on(day, pay, floor) }
   }
 
   if end > 1 { each_balance_has_a_day(ledger, pay, floor, end - 1) }

@@ -35,7 +35,7 @@ pub fn heading(title: Str, simulation: Simulation, runs: Int) -> Text {
 
 fn Report.summary(self) -> Text {
   calendar = @simulation.calendar
-  risk = @share(@forecast.short_runs_by(calendar.day_count() - 1))
+  risk = @share(@forecast.runs_dipped_by(calendar.day_count() - 1))
   """
     {heading("Cash runway", @simulation, @forecast.runs)}
 
@@ -51,7 +51,7 @@ fn Report.summary(self) -> Text {
 fn Report.verdict(self) -> Text {
   limit = "your limit of {@plan.risk_limit_percent}%"
   for day, date in @simulation.calendar.dates {
-    if @forecast.short_runs_by(day) > @allowed { return "The risk passes {limit} on {date}." }
+    if @forecast.runs_dipped_by(day) > @allowed { return "The risk passes {limit} on {date}." }
   }
 
   if @forecast.short_runs > @allowed { return "Those taxes take the risk past {limit}." }
@@ -89,7 +89,7 @@ fn Report.cash_ranges(self) -> Text {
       show(outlook.closing.bad),
       show(outlook.closing.median),
       show(outlook.closing.good),
-      @share(@forecast.short_runs_by(month.last_day)),
+      @share(@forecast.runs_dipped_by(month.last_day)),
     ])
   }
 
@@ -102,7 +102,7 @@ fn Report.risky_dates(self) -> Text {
   var rows: List<List<Text>> = [["Date", "Runs short", "Due that day"]]
   for month in @simulation.months {
     day = @forecast.riskiest_day(month) else continue
-    rows.push(["{dates[day]}", @share(@forecast.days[day].short_runs), @due_on(day)])
+    rows.push(["{dates[day]}", @share(@forecast.days[day].dipping_runs), @due_on(day)])
   }
 
   worst = @forecast.worst

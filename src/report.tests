@@ -155,14 +155,14 @@ test "starting a plan later drops no unpaid payroll tax without naming it" (seed
 // that's printed in the wrong place shows.
 fn varied_forecast() -> Forecast {
   var days = List.filled(89, DayRisk {})
-  days[4] = DayRisk { short_runs: 2, newly_short_runs: 2 }   // February 5
-  days[19] = DayRisk { short_runs: 3, newly_short_runs: 3 }  // February 20
-  days[27] = DayRisk { short_runs: 3, newly_short_runs: 1 }  // February 28, which ties with it
-  days[32] = DayRisk { short_runs: 7, newly_short_runs: 4 }  // March 5, when just 5% have dipped
-  days[37] = DayRisk { short_runs: 5, newly_short_runs: 1 }  // March 10
-  days[58] = DayRisk { short_runs: 2, newly_short_runs: 2 }  // March 31
-  days[59] = DayRisk { short_runs: 3, newly_short_runs: 1 }  // April 1
-  days[88] = DayRisk { short_runs: 9, newly_short_runs: 8 }  // April 30
+  days[4] = DayRisk { dipping_runs: 2, first_dips: 2 }   // February 5
+  days[19] = DayRisk { dipping_runs: 3, first_dips: 3 }  // February 20
+  days[27] = DayRisk { dipping_runs: 3, first_dips: 1 }  // February 28, which ties with it
+  days[32] = DayRisk { dipping_runs: 7, first_dips: 4 }  // March 5, when just 5% have dipped
+  days[37] = DayRisk { dipping_runs: 5, first_dips: 1 }  // March 10
+  days[58] = DayRisk { dipping_runs: 2, first_dips: 2 }  // March 31
+  days[59] = DayRisk { dipping_runs: 3, first_dips: 1 }  // April 1
+  days[88] = DayRisk { dipping_runs: 9, first_dips: 8 }  // April 30
 
   declines: List<Euros> = [0, 150, 300]
   months = declines.map(decline => MonthOutlook {

@@ -29,7 +29,7 @@ spec fn Tally.counts_runs(
 ) -> Bool {
   @days.size == simulation.calendar.day_count()
     and (every day, risk in @days { is_risk_on(day, risk, simulation, first, end, planned) })
-    and ever_short(@days) == dipping_run_count(simulation, first, end, planned)
+    and runs_dipped(@days) == dipping_run_count(simulation, first, end, planned)
     and @short_runs_by_pay.size == tested.size
     and every at, pay in tested {
       @short_runs_by_pay[at] == short_run_count(simulation, first, end, pay)
@@ -94,13 +94,13 @@ fn tally_runs(
 
     ledger = simulation.play(run).ledger
     tally.add_balances(simulation, run, ledger, planned)
-    tally.add_shortfalls(ledger, tested, simulation.plan.floor)
+    tally.add_short_runs(ledger, tested, simulation.plan.floor)
   }
 
   tally
 }
 
-fn Tally.add_shortfalls(edit self, ledger: Ledger, tested: [Payslip], floor: Euros) {
+fn Tally.add_short_runs(edit self, ledger: Ledger, tested: [Payslip], floor: Euros) {
   require @short_runs_by_pay.size == tested.size
   claim every at, pay in tested {
     @short_runs_by_pay[at] == (old @short_runs_by_pay)[at] + one_if(ledger.is_short(pay, floor))
@@ -115,16 +115,16 @@ fn Tally.add_balances(edit self, simulation: Simulation, run: Int, ledger: Ledge
   require not @days.is_empty()
   spec floor = simulation.plan.floor
   claim @days.size == old @days.size and every day, risk in @days {
-    risk.short_runs == (old @days)[day].short_runs + one_if(ledger.is_short_on(day, pay, floor))
-      and risk.newly_short_runs
-        == (old @days)[day].newly_short_runs + one_if(ledger.first_dips_on(day, pay, floor))
+    risk.dipping_runs == (old @days)[day].dipping_runs + one_if(ledger.dips_on(day, pay, floor))
+      and risk.first_dips
+        == (old @days)[day].first_dips + one_if(ledger.first_dips_on(day, pay, floor))
   }
 
-  claim ever_short(@days) == ever_short(old @days) + one_if(ledger.dips_below(pay, floor))
+  claim runs_dipped(@days) == runs_dipped(old @days) + one_if(ledger.dips_below(pay, floor))
 
   balances = ledger.daily_balances(pay, @days.size)
   proof daily_lows_show_every_dip(ledger, pay, floor, balances)
-  add_short_days(edit @days, balances, simulation.plan.floor)
+  add_dips(edit @days, balances, simulation.plan.floor)
   for day, balance in balances { @note_low(LowPoint { balance: balance.lowest, run, day }) }
 
   for at, month in simulation.months {
@@ -135,28 +135,28 @@ fn Tally.add_balances(edit self, simulation: Simulation, run: Int, ledger: Ledge
   }
 }
 
-fn add_short_days(edit days: [DayRisk], balances: [DayBalance], floor: Euros) {
+fn add_dips(edit days: [DayRisk], balances: [DayBalance], floor: Euros) {
   require days.size == balances.size
   claim every day, risk in days {
-    is_short = balances[day].lowest < floor
+    dips = balances[day].lowest < floor
     is_first = every earlier in 0..day { balances[earlier].lowest >= floor }
-    risk.short_runs == (old days)[day].short_runs + one_if(is_short)
-      and risk.newly_short_runs == (old days)[day].newly_short_runs + one_if(is_short and is_first)
+    risk.dipping_runs == (old days)[day].dipping_runs + one_if(dips)
+      and risk.first_dips == (old days)[day].first_dips + one_if(dips and is_first)
   }
 
-  claim ever_short(days)
-    == ever_short(old days) + one_if(any day in 0..balances.size { balances[day].lowest < floor })
+  claim runs_dipped(days)
+    == runs_dipped(old days) + one_if(any day in 0..balances.size { balances[day].lowest < floor })
 
   var has_dipped = false
   for day, balance in balances {
     invariant has_dipped == any earlier in 0..day { balances[earlier].lowest < floor }
 
-    // However many of its days are short, a run adds just one to the headline count.
-    invariant ever_short(days) == ever_short(old days) + one_if(has_dipped)
+    // However many days a run dips on, it adds just one to the headline count.
+    invariant runs_dipped(days) == runs_dipped(old days) + one_if(has_dipped)
 
     if balance.lowest >= floor { continue }
-    days[day].short_runs += 1
-    if not has_dipped { days[day].newly_short_runs += 1 }
+    days[day].dipping_runs += 1
+    if not has_dipped { days[day].first_dips += 1 }
     has_dipped = true
   }
 }
@@ -174,16 +174,16 @@ fn Tally.merge(edit self, later: Tally) {
   }
 
   claim @days.size == old @days.size and every day, risk in later.days {
-    @days[day].short_runs == (old @days)[day].short_runs + risk.short_runs
-      and @days[day].newly_short_runs == (old @days)[day].newly_short_runs + risk.newly_short_runs
+    @days[day].dipping_runs == (old @days)[day].dipping_runs + risk.dipping_runs
+      and @days[day].first_dips == (old @days)[day].first_dips + risk.first_dips
   }
 
-  claim ever_short(@days) == ever_short(old @days) + ever_short(later.days)
+  claim runs_dipped(@days) == runs_dipped(old @days) + runs_dipped(later.days)
 
   for at, count in later.short_runs_by_pay { @short_runs_by_pay[at] += count }
   for day, risk in later.days {
-    @days[day].short_runs += risk.short_runs
-    @days[day].newly_short_runs += risk.newly_short_runs
+    @days[day].dipping_runs += risk.dipping_runs
+    @days[day].first_dips += risk.first_dips
   }
 
   for month, lows in later.month_lows { @month_lows[month].extend(lows) }
