@@ -40,7 +40,7 @@ fn model_jobs(plan: Plan, drawn: [Job]) -> List<Job> {
       days: luck.days,
       monthly_limit: contract.days_per_month.map(days => MonthlyLimit {
         days,
-        done: contract.done_this_month,
+        done_this_month: contract.done_this_month,
       }),
       interim: contract.interim.map(interim => InterimTerms {
         day: time.days_between(plan.start, interim.date),

@@ -25,22 +25,22 @@ pub spec fn is_earned(charge: Charge, job: Job, position: Int, diary: [Int?]) ->
         and may_send_interim(charge.issued, job, position, diary)
       some(:final) => job.interim is some(terms)
         and is_percent_of(price - charge.net, price, terms.percent)
-        and days_done_by(charge.issued, position, diary) == job.days
+        and days_sold_by(charge.issued, position, diary) == job.days
     }
   }
 }
 
-pub spec fn days_done_by(day: Day, position: Int, diary: [Int?]) -> Int {
+pub spec fn days_sold_by(day: Day, position: Int, diary: [Int?]) -> Int {
   if 0 <= day < diary.size { days_sold(diary[..=day], position) } else { 0 }
 }
 
 // Whether the interim's day has come and its share of the job is done, but the job isn't finished.
 pub spec fn may_send_interim(day: Day, job: Job, position: Int, diary: [Int?]) -> Bool {
-  done = days_done_by(day, position, diary)
+  worked = days_sold_by(day, position, diary)
   job.interim is some(terms)
     and terms.day <= day
-    and (terms.days_done + job.days) * terms.percent.units <= (terms.days_done + done) * 10_000
-    and done < job.days
+    and (terms.days_done + job.days) * terms.percent.units <= (terms.days_done + worked) * 10_000
+    and worked < job.days
 }
 
 // The interim comes first, and is never later than it has to be.
@@ -57,9 +57,9 @@ pub spec fn sends_interim_promptly(
   }
 }
 
-// Whether `billed` is at most `done / days` of the price, and half a cent for rounding.
-pub spec fn is_worked_for(billed: Euros, price: Euros, done: Int, days: Int) -> Bool {
-  2 * billed.units * days <= 2 * price.units * done + days
+// Whether `billed` is at most `worked / days` of the price, and half a cent for rounding.
+pub spec fn is_worked_for(billed: Euros, price: Euros, worked: Int, days: Int) -> Bool {
+  2 * billed.units * days <= 2 * price.units * worked + days
 }
 
 // The client is never billed for more of the price than has been worked for, counting the days from
@@ -71,11 +71,11 @@ pub spec fn is_never_ahead_of_work(
   position: Int,
   diary: [Int?],
 ) -> Bool {
-  earlier = job.interim?.days_done else 0
+  days_done = job.interim?.days_done else 0
   every at, charge in charges {
     billed = charges[..=at].sum(each => each.net)
-    done = days_done_by(charge.issued, position, diary)
-    is_worked_for(billed, price, earlier + done, earlier + job.days)
+    worked = days_sold_by(charge.issued, position, diary)
+    is_worked_for(billed, price, days_done + worked, days_done + job.days)
   }
 }
 
@@ -200,13 +200,13 @@ fn interim_charge(price: Amount, job: Job, position: Int, diary: [Int?]) -> Char
 
   terms = try job.interim
   whole_job = terms.days_done + job.days
-  var done = 0
+  var worked = 0
   for day, sold in diary {
-    if sold == position { done += 1 }
-    if done == job.days { return none }
-    if day >= terms.day and (terms.days_done + done) * 10_000 >= whole_job * terms.percent.units {
+    if sold == position { worked += 1 }
+    if worked == job.days { return none }
+    if day >= terms.day and (terms.days_done + worked) * 10_000 >= whole_job * terms.percent.units {
       net = percent_of(price, terms.percent)
-      return Charge { since: 0, issued: day, days: done, net, stage: :interim }
+      return Charge { since: 0, issued: day, days: worked, net, stage: :interim }
     }
   }
 
@@ -220,10 +220,10 @@ fn finishing_day(job: Job, position: Int, diary: [Int?]) -> Day? {
     days_sold(diary, position) < job.days
   }
 
-  var done = 0
+  var worked = 0
   for day, sold in diary {
-    if sold == position { done += 1 }
-    if done == job.days { return day }
+    if sold == position { worked += 1 }
+    if worked == job.days { return day }
   }
 
   none

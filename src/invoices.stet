@@ -167,7 +167,7 @@ pub fn draw_invoices(
     }
 
     invariant every invoice in invoices {
-      if invoice.origin is :work(done, _) { done < position }
+      if invoice.origin is :work(billed, _) { billed < position }
     }
 
     invariant keeps_fixed_prices(invoices, jobs[..position], diary)

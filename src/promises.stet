@@ -26,12 +26,12 @@ pub fn draw_part_days(promise: Promise, calendar: Calendar, edit rng: Rng) -> Li
   claim every at in 0..result.size { is_outcome_of(result, at, promise, calendar) }
 
   var days = List<Day?>(), previous: Day = 0
-  for done, part in promise.parts {
-    invariant if done == 0 { previous == 0 } else { days[done - 1] == previous }
+  for at, part in promise.parts {
+    invariant if at == 0 { previous == 0 } else { days[at - 1] == previous }
 
     // Only the first part's wait counts against the promise.
     due = calendar.day_of(part.date)
-    days_passed = if done == 0 { max(-due, 0) } else { 0 }
+    days_passed = if at == 0 { max(-due, 0) } else { 0 }
     odds = odds_after(days_passed, promise.chance_percent, promise.most_days_late)
     if rng.below(odds.kept + odds.missed) >= odds.kept { break }
     previous = max(rng.between(max(due, 0), due + promise.most_days_late), previous)

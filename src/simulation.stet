@@ -129,19 +129,23 @@ pub fn Simulation.play(self, number: Int) -> Run uses nothing {
   // No more days are sold than a job needs, or than a month allows.
   spec owner_limit = MonthlyLimit {
     days: @plan.work.days_per_month,
-    done: @plan.work.done_this_month,
+    done_this_month: @plan.work.done_this_month,
   }
 
   claim every position, job in result.jobs { work.days_sold(result.diary, position) <= job.days }
   claim work.keeps_monthly_limits(result.diary, @months, result.jobs, owner_limit)
-  claim work.counts_days_done(result.diary, @months[0], result.jobs, @plan)
+  claim work.counts_done_this_month(result.diary, @months[0], result.jobs, @plan)
 
   // No contract loses a day to one that's listed after it, and no day that could be sold is idle.
   claim work.serves_in_order(result.diary, @months, result.jobs, @working_days, owner_limit)
 
   var rng = random.stream(@seed, number)
   jobs = work.win_jobs(@plan.contracts, @calendar, edit rng)
-  limit = MonthlyLimit { days: @plan.work.days_per_month, done: @plan.work.done_this_month }
+  limit = MonthlyLimit {
+    days: @plan.work.days_per_month,
+    done_this_month: @plan.work.done_this_month,
+  }
+
   diary = work.schedule(jobs, @working_days, @months, limit)
   invoices = draw_invoices(@plan, @calendar, jobs, diary, edit rng)
   ledger = @ledger_for(invoices)

@@ -25,10 +25,10 @@ fn Statement.contracts(self) -> Text {
       continue
     }
 
-    done = @run.diary.count(sold => sold == job)
+    worked = @run.diary.count(sold => sold == job)
     var row: List<Text> = [
       contract.name,
-      "did {done} of {@run.jobs[job].days.with_noun("day", "days")}",
+      "did {worked} of {@run.jobs[job].days.with_noun("day", "days")}",
     ]
     if @run.diary.find_where(sold => sold == job) is some(day) { row.push(@date_of(day)) }
     if @run.diary.find_last_where(sold => sold == job) is some(day) { row.push(@date_of(day)) }

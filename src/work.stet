@@ -24,7 +24,7 @@ pub data InterimTerms { day: Day, percent: Percent, days_done: DaysDone = 0 }
 pub spec fn has_terms_of(job: Job, contract: Contract, calendar: Calendar) -> Bool {
   job.price == contract.price
     and job.monthly_limit?.days == contract.days_per_month
-    and (if job.monthly_limit is some(limit) { limit.done == contract.done_this_month })
+    and (if job.monthly_limit is some(limit) { limit.done_this_month == contract.done_this_month })
     and contract.days <= job.days <= (contract.most_days else contract.days)
     and job.first_day >= max(calendar.day_of(contract.start), 0)
     and job.first_day <= max(calendar.day_of(contract.latest_start else contract.start), 0)
@@ -71,7 +71,7 @@ pub fn win_jobs(contracts: [Contract], calendar: Calendar, edit rng: Rng) -> Lis
       days: rng.between(contract.days, contract.most_days else contract.days),
       monthly_limit: contract.days_per_month.map(days => MonthlyLimit {
         days,
-        done: contract.done_this_month,
+        done_this_month: contract.done_this_month,
       }),
       interim: contract.interim.map(interim => InterimTerms {
         day: calendar.day_of(interim.date),
@@ -143,7 +143,12 @@ pub spec fn keeps_monthly_limits(
 }
 
 // The first month sells no day beyond a limit, counting the days that the owner says are used.
-pub spec fn counts_days_done(diary: [Int?], first_month: Month, jobs: [Job], plan: Plan) -> Bool {
+pub spec fn counts_done_this_month(
+  diary: [Int?],
+  first_month: Month,
+  jobs: [Job],
+  plan: Plan,
+) -> Bool {
   if not (0 <= first_month.last_day < diary.size) { return false }
   page = diary[..=first_month.last_day]
   all_sold = page.count(sold => sold is not none)
@@ -164,18 +169,18 @@ pub spec fn counts_days_done(diary: [Int?], first_month: Month, jobs: [Job], pla
 spec fn is_sold_up_to(sold: Int?, position: Int) -> Bool { sold is some(job) and job <= position }
 
 // A job goes without a day that it could use only if it needs no more that month, or if the jobs
-// up to it have taken that day or all that the owner sells. `done` is its days before `page`.
+// up to it have taken that day or all that the owner sells. `booked` is its days before `page`.
 spec fn has_had_its_turn(
   position: Int,
   jobs: [Job],
-  done: Int,
+  booked: Int,
   page: [Int?],
   month: Month,
   working_days: [Bool],
   limit: Int,
 ) -> Bool {
   job = jobs.get(position) else return false
-  done + days_sold(page, position) == job.days
+  booked + days_sold(page, position) == job.days
     or (job.monthly_limit is some(most) and days_sold(page, position) == most.exact_days_in(month))
     or page.count(sold => is_sold_up_to(sold, position)) == limit
     or every offset, sold in page {
@@ -225,15 +230,15 @@ pub fn schedule(
   claim serves_in_order(result, months, jobs, working_days, owner_limit)
   claim if months.last() is some(last) { result.size == last.last_day + 1 }
 
-  var diary: Diary = [], days_done = List.filled(jobs.size, 0)
+  var diary: Diary = [], days_booked = List.filled(jobs.size, 0)
   for month in months {
     invariant every at, job in jobs {
-      days_sold(diary, at) == days_done[at] and days_done[at] <= job.days
+      days_sold(diary, at) == days_booked[at] and days_booked[at] <= job.days
     }
 
     if month.first_day != diary.size { panic("a calendar's months follow one another") }
     diary.append(
-      schedule_month(jobs, working_days, month, owner_limit.days_in(month), edit days_done)
+      schedule_month(jobs, working_days, month, owner_limit.days_in(month), edit days_booked)
     )
   }
 
@@ -245,10 +250,10 @@ fn schedule_month(
   working_days: [Bool],
   month: Month,
   limit: Size,
-  edit days_done: [Int],
+  edit days_booked: [Int],
 ) -> List<Int?> {
-  require days_done.size == jobs.size
-  proved require every at, job in jobs { days_done[at] <= job.days }
+  require days_booked.size == jobs.size
+  proved require every at, job in jobs { days_booked[at] <= job.days }
   proved require month.first_day <= month.last_day
   claim result.size == month.last_day - month.first_day + 1
   claim result.count(sold => sold is not none) <= limit
@@ -258,11 +263,11 @@ fn schedule_month(
   }
 
   claim every at, job in jobs {
-    days_done[at] == (old days_done)[at] + days_sold(result, at) and days_done[at] <= job.days
+    days_booked[at] == (old days_booked)[at] + days_sold(result, at) and days_booked[at] <= job.days
   }
 
   claim every at in 0..jobs.size {
-    has_had_its_turn(at, jobs, (old days_done)[at], result, month, working_days, limit)
+    has_had_its_turn(at, jobs, (old days_booked)[at], result, month, working_days, limit)
   }
 
   var page = List<Int?>.filled(month.last_day - month.first_day + 1, none), days_left = limit
@@ -277,17 +282,18 @@ fn schedule_month(
 
     invariant is_within_job_limits(page, month, jobs)
     invariant every at, each in jobs {
-      days_done[at] == (old days_done)[at] + days_sold(page, at) and days_done[at] <= each.days
+      days_booked[at] == (old days_booked)[at] + days_sold(page, at)
+        and days_booked[at] <= each.days
     }
 
     invariant every at in 0..position {
-      has_had_its_turn(at, jobs, (old days_done)[at], page, month, working_days, limit)
+      has_had_its_turn(at, jobs, (old days_booked)[at], page, month, working_days, limit)
     }
 
-    var wanted = min(job.days - days_done[position], days_left)
+    var wanted = min(job.days - days_booked[position], days_left)
     if job.monthly_limit is some(most) { wanted = min(wanted, most.days_in(month)) }
     booked = book_days(edit page, position, jobs, working_days, month, wanted)
-    days_done[position] += booked
+    days_booked[position] += booked
     days_left -= booked
   }
 
