@@ -17,7 +17,7 @@ pub type DaysDone = Int where 0 <= it <= 36_500
 
 pub type DaysPerMonth = Int where 0 <= it <= 31
 
-// plan_file checks the upper limit, so that its message can name the contract.
+// plan_checks has the upper limit, so that its message can name the contract.
 pub type DoneThisMonth = Int where it >= 0
 
 pub data Plan is Json {
@@ -75,7 +75,7 @@ pub data OpenInvoice {
   promise: Promise? = none,
 }
 
-// plan_file checks the parts, even that there are any, so that its message can name the invoice.
+// plan_checks has all the rules for the parts, so that its message can name the invoice.
 pub data Promise { chance_percent: Percent = 100, most_days_late: Wait = 0, parts: List<Part> = [] }
 pub data Part { date: Date, amount: Amount }
 
@@ -89,7 +89,7 @@ pub fn Promise.rest_of(self, total: Amount) -> Amount {
 
 pub type Price = per_day(Amount) | fixed(Amount)
 
-// plan_file checks that it suits its contract, so that its message can name that.
+// plan_checks sees that it suits its contract, so that its message can name that.
 pub data Interim { date: Date, percent: Percent, days_done: DaysDone = 0 }
 
 pub data Contract {

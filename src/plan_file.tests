@@ -1,6 +1,6 @@
 import random
 import ./money { Percent }
-import ./plan { Client, Interim, OpenInvoice }
+import ./plan { Client, Contract, Interim, OpenInvoice, Promise }
 import ./random_plans { days_after, random_plan }
 import ./samples { certain_plan, contract, date, example_text, invoice }
 
