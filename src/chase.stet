@@ -3,7 +3,7 @@ import parallel
 import ./calendar { Day }
 import ./counting { one_if }
 import ./forecast { RunCount, batch_count, first_run_of, short_run_count }
-import ./invoices { paid_in_full_on }
+import ./invoices { Invoice }
 import ./money { Euros }
 import ./payroll { Payslip, payslip }
 import ./plan { OpenInvoice, Plan }
@@ -202,6 +202,16 @@ fn ChaseTally.add(edit self, run: Run, plan: Plan, pay: Payslip) {
     if paid_now.falls_short(run, pay, plan.floor) { tally.short_if_paid_now += 1 }
     if never_paid.falls_short(run, pay, plan.floor) { tally.short_if_never_paid += 1 }
   }
+}
+
+// The day by which the whole of the plan's open invoice is in, or none if it never is.
+fn paid_in_full_on(invoices: [Invoice], position: Int) -> Day? {
+  var last = 0
+  for invoice in invoices {
+    if invoice.is_portion_of(position) and invoice.total > 0 { last = max(last, try invoice.paid) }
+  }
+
+  last
 }
 
 fn ChaseTally.merge(edit self, later: ChaseTally) {

@@ -1,19 +1,24 @@
 // Plays one run, in which work is won, done, billed and paid.
-import random
+import random { Rng }
 import ./calendar { Calendar, Month }
 import ./dues { owes_as_planned, pays_as_planned, pays_vat, vat_owed }
-import ./invoices {
-  Invoice, bills_all_work_done, bills_no_day_twice, bills_on_clients_terms, bills_only_work_done,
-  brings_in_at_most, portions_limit_receipts, received_for, draw_invoices, keeps_fixed_prices,
-  lists_open_once, pays_each_once, receipts, receipts_add_up, receipts_match,
-}
+import ./invoices { Invoice }
 import ./ledger { Entry, Ledger, StillOwed, is_outgoing }
 import ./money { Euros }
 import ./monthly_limit { MonthlyLimit }
+import ./open_invoices { draw_open_invoices, lists_open_once }
 import ./outgoings { VatItem, month_total, monthly_totals }
 import ./plan { Plan }
+import ./receipts {
+  brings_in_at_most, pays_each_once, portions_limit_receipts, receipt_entries, receipts_add_up,
+  receipts_match, received_for,
+}
 import ./tax_totals { earlier_taxes_paid, fixed_taxes_add_up, untaxed_pays, vat_paid }
 import ./work { Diary, Job }
+import ./work_invoices {
+  bills_all_work_done, bills_no_day_twice, bills_on_clients_terms, bills_only_work_done,
+  draw_work_invoices, keeps_fixed_prices,
+}
 
 // A plan and a seed, with the parts that all runs share worked out once.
 pub type Simulation {
@@ -147,7 +152,7 @@ pub fn Simulation.play(self, number: Int) -> Run uses nothing {
   }
 
   diary = work.schedule(jobs, @working_days, @months, limit)
-  invoices = draw_invoices(@plan, @calendar, jobs, diary, edit rng)
+  invoices = @draw_invoices(jobs, diary, edit rng)
   ledger = @ledger_for(invoices)
   prove every position, open in @plan.invoices {
     brings_in_at_most(ledger.entries, invoices, position, open.total)
@@ -156,6 +161,17 @@ pub fn Simulation.play(self, number: Int) -> Run uses nothing {
   }
 
   Run { jobs, diary, invoices, ledger }
+}
+
+fn Simulation.draw_invoices(self, jobs: [Job], diary: [Int?], edit rng: Rng) -> List<Invoice> {
+  claim lists_open_once(result, @plan.invoices, @calendar)
+  claim bills_only_work_done(result, jobs, diary) and bills_no_day_twice(result)
+  claim bills_on_clients_terms(result, jobs, @plan) and keeps_fixed_prices(result, jobs, diary)
+  claim if diary.size == @calendar.day_count() { bills_all_work_done(result, jobs, diary) }
+
+  open = draw_open_invoices(@plan, @calendar, edit rng)
+  for_work = draw_work_invoices(@plan, @months, jobs, diary, edit rng)
+  open + for_work
 }
 
 fn Simulation.ledger_for(self, invoices: [Invoice]) -> Ledger {
@@ -170,7 +186,7 @@ fn Simulation.ledger_for(self, invoices: [Invoice]) -> Ledger {
   claim @taxes_add_up(result, invoices)
 
   vat = outgoings.vat_payments(@vat_items(invoices), @calendar, @plan.vat.due_day)
-  var entries = receipts(invoices, @calendar.day_count())
+  var entries = receipt_entries(invoices, @calendar.day_count())
   prove earlier_taxes_paid(entries) == 0 and untaxed_pays(entries) == 0 and vat_paid(entries) == 0
   prove vat_paid(@fixed_entries) == 0
   prove every position: Int {

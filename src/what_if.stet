@@ -1,9 +1,9 @@
 // Whether a run would be short if one open invoice were paid now, or never.
-import ./invoices { brings_in_at_most, Invoice, is_receipt_for, received_for }
 import ./ledger { Entry, Ledger }
 import ./money { Euros }
 import ./payroll { Payslip }
 import ./plan { Plan }
+import ./receipts { brings_in_at_most, is_receipt_for, received_for }
 import ./simulation { Run }
 
 // The plan's open invoice at position `invoice` brings in `paid_now` on the first day, after that

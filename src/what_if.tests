@@ -1,5 +1,6 @@
-import ./invoices { Invoice, receipts }
+import ./invoices { Invoice }
 import ./ledger { Ledger, StillOwed }
+import ./receipts { receipt_entries }
 
 const no_pay = Payslip { gross: 0, net: 0, taxes: 0 }
 
@@ -10,7 +11,7 @@ fn run_with(bill_day: Int, bill: Euros, vat_owed: Euros = 0) -> Run {
     Invoice { origin: :open(0, :part(1)), total: 20, due: 5, paid: 5 },
     Invoice { origin: :open(1, :whole), total: 7, due: 1, paid: 1 },
   ]
-  entries = receipts(invoices, 10) + [Entry { day: bill_day, movement: :bill(0, bill) }]
+  entries = receipt_entries(invoices, 10) + [Entry { day: bill_day, movement: :bill(0, bill) }]
   owed = StillOwed { earlier_taxes: 0, vat: vat_owed, has_payroll_taxes: false }
   Run { jobs: [], diary: [], invoices, ledger: Ledger(100, entries, owed) }
 }

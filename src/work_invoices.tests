@@ -1,7 +1,7 @@
 import ./samples { example_plan }
 
 test "a new invoice has its client's terms, VAT rate and delays" {
-  plan = Plan { ..example_plan(), months: 1, invoices: [] }
+  plan = Plan { ..example_plan(), months: 1 }
   jobs = [0, 2].map(contract => Job {
     contract,
     price: :fixed(100.1),
@@ -12,14 +12,8 @@ test "a new invoice has its client's terms, VAT rate and delays" {
   })
 
   var rng = random.new(1)
-  invoices = draw_invoices(plan, plan.calendar(), jobs, [0, 1], edit rng)
+  invoices = draw_work_invoices(plan, plan.calendar().months(), jobs, [0, 1], edit rng)
 
   expect invoices.map(invoice => (invoice.total, invoice.due)) == [(124.12, 14), (100.1, 22)]
   expect invoices[1].paid is some(22 | 24 | 29 | 37)
-}
-
-test "only an invoice that's paid within the forecast brings money in" {
-  days: List<Day?> = [none, 9, 10]
-  invoices = days.map(paid => Invoice { origin: :open(0, :whole), total: 5, due: 0, paid })
-  expect receipts(invoices, 10) == [Entry { day: 9, movement: :receipt(1, 5) }]
 }
