@@ -3,7 +3,7 @@
 import time { Date }
 import ./chase { InvoiceOutlook, make_chase }
 import ./forecast { make_forecast }
-import ./invoices { Invoice }
+import ./receivable { Receivable }
 import ./money { Euros, Percent }
 import ./monthly_limit { MonthlyLimit }
 import ./payroll
@@ -129,7 +129,7 @@ fn model_sales(plan: Plan, run: Run) -> List<Sale> {
   sales
 }
 
-fn expect_invoice(invoice: Invoice, plan: Plan, client: Str, cents: Int, due: Int) {
+fn expect_invoice(invoice: Receivable, plan: Plan, client: Str, cents: Int, due: Int) {
   expect invoice.total.units == cents and invoice.due == due
   history = plan.client(client)
   if invoice.paid is some(day) {
@@ -139,11 +139,11 @@ fn expect_invoice(invoice: Invoice, plan: Plan, client: Str, cents: Int, due: In
   }
 }
 
-fn is_from(invoice: Invoice, position: Int) -> Bool {
-  invoice.origin is :open(at, _) and at == position
+fn is_from(receivable: Receivable, position: Int) -> Bool {
+  receivable.origin is :open(at, _) and at == position
 }
 
-fn expect_promised(portions: [Invoice], plan: Plan, promise: Promise, cents: Int) {
+fn expect_promised(portions: [Receivable], plan: Plan, promise: Promise, cents: Int) {
   var cents_left = cents, last_paid: Int? = none, has_missed = false
   for at, part in promise.parts {
     due = time.days_between(plan.start, part.date)
@@ -226,7 +226,7 @@ fn model_books(plan: Plan, run: Run) -> Books {
 
     vat_accrued += sales.filter(sale => sale.day == day).sum(sale => sale.vat)
     lowest = cash
-    cash += run.invoices.filter(invoice => invoice.paid == day).sum(invoice => invoice.total.units)
+    cash += run.receivables.filter(each => each.paid == day).sum(each => each.total.units)
     balances.push((lowest, cash))
   }
 
@@ -248,8 +248,8 @@ test "a run's jobs, diary, invoices and balances are the model's" (seed: Int) {
   sales = model_sales(plan, run)
   var listed = 0
   for at, open in plan.invoices {
-    portions = run.invoices.filter(invoice => is_from(invoice, at))
-    expect portions == run.invoices[listed..listed + portions.size]
+    portions = run.receivables.filter(each => is_from(each, at))
+    expect portions == run.receivables[listed..listed + portions.size]
     listed += portions.size
     if open.promise is some(promise) {
       expect_promised(portions, plan, promise, open.total.units)
@@ -260,10 +260,10 @@ test "a run's jobs, diary, invoices and balances are the model's" (seed: Int) {
     }
   }
 
-  expect run.invoices.size == listed + sales.size
+  expect run.receivables.size == listed + sales.size
   for at, sale in sales {
     due = sale.day + plan.client(sale.client).terms_days
-    expect_invoice(run.invoices[listed + at], plan, sale.client, sale.net + sale.vat, due)
+    expect_invoice(run.receivables[listed + at], plan, sale.client, sale.net + sale.vat, due)
   }
 
   pay = payroll.payslip(plan.pay.gross, plan.payroll_taxes)
@@ -293,17 +293,17 @@ test "the advice is the most that leaves the floor and the tax money in enough r
 // The same run, except that all of one open invoice is paid on this day, or never.
 fn with_payment(plan: Plan, run: Run, position: Int, paid: Int?) -> Run {
   total = plan.invoices[position].total
-  whole = Invoice { origin: :open(position, :whole), total, due: 0, paid }
-  Run { ..run, invoices: run.invoices.filter(invoice => not is_from(invoice, position)) + [whole] }
+  whole = Receivable { origin: :open(position, :whole), total, due: 0, paid }
+  Run { ..run, receivables: run.receivables.filter(each => not is_from(each, position)) + [whole] }
 }
 
 fn model_paid_by(plan: Plan, runs: [Run], position: Int, percent: Int) -> Int? {
   for day in 0..model_dates(plan).size {
     paid = runs.count(run => {
-      in_by_then = run.invoices.filter(
-        invoice => is_from(invoice, position) and invoice.paid is some(came) and came <= day
+      in_by_then = run.receivables.filter(
+        each => is_from(each, position) and each.paid is some(came) and came <= day
       )
-      in_by_then.sum(invoice => invoice.total) == plan.invoices[position].total
+      in_by_then.sum(each => each.total) == plan.invoices[position].total
     })
 
     if paid * 100 >= percent * runs.size { return day }

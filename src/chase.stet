@@ -3,7 +3,7 @@ import parallel
 import ./calendar { Day }
 import ./counting { one_if }
 import ./forecast { RunCount, batch_count, first_run_of, short_run_count }
-import ./invoices { Invoice }
+import ./receivable { Receivable }
 import ./money { Euros }
 import ./payroll { Payslip, payslip }
 import ./plan { OpenInvoice, Plan }
@@ -196,7 +196,7 @@ fn ChaseTally.add(edit self, run: Run, plan: Plan, pay: Payslip) {
   if run.ledger.falls_short(pay, plan.floor) { @short_runs += 1 }
   for at, open in plan.invoices {
     edit tally = @invoices[at]
-    if paid_in_full_on(run.invoices, at) is some(day) { tally.runs_paid_on.increment(day) }
+    if paid_in_full_on(run.receivables, at) is some(day) { tally.runs_paid_on.increment(day) }
     paid_now = WhatIf { invoice: at, paid_now: open.total }
     never_paid = WhatIf { invoice: at, paid_now: 0 }
     if paid_now.falls_short(run, pay, plan.floor) { tally.short_if_paid_now += 1 }
@@ -205,10 +205,12 @@ fn ChaseTally.add(edit self, run: Run, plan: Plan, pay: Payslip) {
 }
 
 // The day by which the whole of the plan's open invoice is in, or none if it never is.
-fn paid_in_full_on(invoices: [Invoice], position: Int) -> Day? {
+fn paid_in_full_on(receivables: [Receivable], position: Int) -> Day? {
   var last = 0
-  for invoice in invoices {
-    if invoice.is_portion_of(position) and invoice.total > 0 { last = max(last, try invoice.paid) }
+  for receivable in receivables {
+    if receivable.is_portion_of(position) and receivable.total > 0 {
+      last = max(last, try receivable.paid)
+    }
   }
 
   last

@@ -7,9 +7,9 @@ import ./calendar { Day }
 import ./money { Euros }
 import ./payroll { Payslip }
 
-// Each Int is a position: in the run's invoices, the plan's bills or the plan's taxes owed.
+// Each Int is a position: in the run's receivables, the plan's bills or the plan's taxes owed.
 pub type Movement =
-  | receipt(invoice: Int, amount: Euros)
+  | receipt(receivable: Int, amount: Euros)
   | bill(bill: Int, amount: Euros)
   | earlier_tax(tax: Int, amount: Euros)
   | vat(amount: Euros)

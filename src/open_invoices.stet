@@ -1,49 +1,53 @@
 // Lists the plan's open invoices for one run, split by their promises, and draws when each is paid.
 import random { Rng }
 import ./calendar { Calendar }
-import ./invoices { Invoice, portions_of }
+import ./receivable { Receivable, portions_of }
 import ./lateness { draw_payment_day }
 import ./plan { Client, OpenInvoice, Plan, Promise }
 import ./promises { draw_part_days, is_outcome_of }
 
 // The plan's open invoices come first, in order and once each, whole or as a promise splits them.
-pub spec fn lists_open_once(invoices: [Invoice], open: [OpenInvoice], calendar: Calendar) -> Bool {
-  lists_open_first(invoices, open.size) and every at in 0..open.size {
-    are_portions_of(portions_of(invoices, at), at, open[at], calendar)
+pub spec fn lists_open_once(
+  receivables: [Receivable],
+  open: [OpenInvoice],
+  calendar: Calendar,
+) -> Bool {
+  lists_open_first(receivables, open.size) and every at in 0..open.size {
+    are_portions_of(portions_of(receivables, at), at, open[at], calendar)
   }
 }
 
-pub spec fn lists_open_first(invoices: [Invoice], open_count: Int) -> Bool {
-  every later, invoice in invoices {
-    if invoice.origin is :open(position, _) {
+pub spec fn lists_open_first(receivables: [Receivable], open_count: Int) -> Bool {
+  every later, receivable in receivables {
+    if receivable.origin is :open(position, _) {
       0 <= position < open_count and every earlier in 0..later {
-        invoices[earlier].origin is :open(other, _) and other <= position
+        receivables[earlier].origin is :open(other, _) and other <= position
       }
     }
   }
 }
 
-pub fn draw_open_invoices(plan: Plan, calendar: Calendar, edit rng: Rng) -> List<Invoice> {
+pub fn draw_open_invoices(plan: Plan, calendar: Calendar, edit rng: Rng) -> List<Receivable> {
   claim lists_open_once(result, plan.invoices, calendar)
-  claim every invoice in result { invoice.origin is :open(_, _) }
+  claim every receivable in result { receivable.origin is :open(_, _) }
 
-  var invoices = List<Invoice>()
+  var receivables = List<Receivable>()
   for position, open in plan.invoices {
-    invariant lists_open_once(invoices, plan.invoices[..position], calendar)
-    invariant every invoice in invoices { invoice.origin is :open(_, _) }
+    invariant lists_open_once(receivables, plan.invoices[..position], calendar)
+    invariant every receivable in receivables { receivable.origin is :open(_, _) }
 
     portions = draw_portions(open, position, plan.client(open.client), calendar, edit rng)
-    spec earlier = invoices
-    invoices.extend(portions)
-    prove portions_of(invoices, position) == portions
-    prove every at in 0..position { portions_of(invoices, at) == portions_of(earlier, at) }
+    spec earlier = receivables
+    receivables.extend(portions)
+    prove portions_of(receivables, position) == portions
+    prove every at in 0..position { portions_of(receivables, at) == portions_of(earlier, at) }
   }
 
-  invoices
+  receivables
 }
 
 pub spec fn are_portions_of(
-  portions: [Invoice],
+  portions: [Receivable],
   position: Int,
   open: OpenInvoice,
   calendar: Calendar,
@@ -62,7 +66,7 @@ fn draw_portions(
   client: Client,
   calendar: Calendar,
   edit rng: Rng,
-) -> List<Invoice> {
+) -> List<Receivable> {
   claim are_portions_of(result, position, open, calendar)
   claim every portion in result { portion.is_portion_of(position) }
 
@@ -70,14 +74,14 @@ fn draw_portions(
   due = calendar.day_of(open.due)
   paid = draw_payment_day(client, due, edit rng)
   match open.promise {
-    none => [Invoice { origin: :open(position, :whole), total: open.total, due, paid }]
+    none => [Receivable { origin: :open(position, :whole), total: open.total, due, paid }]
     some(promise) => draw_promised_portions(open, position, promise, calendar, rng)
   }
 }
 
 // The parts come once each, in order. Any rest follows, and is never paid.
 pub spec fn follow_promise(
-  portions: [Invoice],
+  portions: [Receivable],
   position: Int,
   promise: Promise,
   calendar: Calendar,
@@ -101,16 +105,16 @@ fn draw_promised_portions(
   promise: Promise,
   calendar: Calendar,
   run_rng: Rng,
-) -> List<Invoice> {
+) -> List<Receivable> {
   claim follow_promise(result, position, promise, calendar)
   claim result.sum(portion => portion.total) == open.total
 
   var seeds = run_rng
   var rng = random.stream(seeds.next(), position)
   days = draw_part_days(promise, calendar, edit rng)
-  var portions = List<Invoice>()
+  var portions = List<Receivable>()
   for at, part in promise.parts {
-    portions.push(Invoice {
+    portions.push(Receivable {
       origin: :open(position, :part(at)),
       total: part.amount,
       due: calendar.day_of(part.date),
@@ -121,7 +125,7 @@ fn draw_promised_portions(
   rest = promise.rest_of(open.total)
   if rest > 0 {
     due = calendar.day_of(open.due)
-    portions.push(Invoice { origin: :open(position, :unpromised), total: rest, due, paid: none })
+    portions.push(Receivable { origin: :open(position, :unpromised), total: rest, due, paid: none })
   }
 
   portions

@@ -82,7 +82,7 @@ test "the company could pay what it's advised to, at least once" (seed: Int) {
   simulation = Simulation(plan, seed)
   forecast = make_forecast(simulation, 1)
   text = render(simulation, forecast)
-  most = plan.cash - plan.floor + simulation.play(1).invoices.sum(invoice => invoice.total)
+  most = plan.cash - plan.floor + simulation.play(1).receivables.sum(each => each.total)
   for trial in forecast.trials {
     if text.contains("within the limit is {show(trial.gross)} gross") {
       expect payslip(trial.gross, plan.payroll_taxes).net <= most

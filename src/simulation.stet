@@ -2,7 +2,7 @@
 import random { Rng }
 import ./calendar { Calendar, Month }
 import ./dues { owes_as_planned, pays_as_planned, pays_vat, vat_owed }
-import ./invoices { Invoice }
+import ./receivable { Receivable }
 import ./ledger { Entry, Ledger, StillOwed, is_outgoing }
 import ./money { Euros }
 import ./monthly_limit { MonthlyLimit }
@@ -48,15 +48,15 @@ pub fn Simulation.new(take plan: Plan, seed: Int) -> Simulation {
   Simulation { plan, seed, calendar, months, working_days, fixed_entries, fixed_still_owed }
 }
 
-pub data Run { jobs: List<Job>, diary: Diary, invoices: List<Invoice>, ledger: Ledger }
+pub data Run { jobs: List<Job>, diary: Diary, receivables: List<Receivable>, ledger: Ledger }
 
 pub spec fn only_receipts_add_cash(entries: [Entry]) -> Bool {
   every entry in entries { entry.movement is :receipt(_, _) or is_outgoing(entry) }
 }
 
-spec fn Simulation.vat_charged(self, invoices: [Invoice], month: Int) -> Euros {
-  invoices.sum(invoice => match invoice.origin {
-    :work(_, charge) if @calendar.month_of(charge.issued) == month => invoice.total - charge.net
+spec fn Simulation.vat_charged(self, receivables: [Receivable], month: Int) -> Euros {
+  receivables.sum(receivable => match receivable.origin {
+    :work(_, charge) if @calendar.month_of(charge.issued) == month => receivable.total - charge.net
     else => 0
   })
 }
@@ -69,15 +69,15 @@ spec fn Simulation.vat_deducted(self, entries: [Entry], month: Int) -> Euros {
 }
 
 // For each month, the VAT on its new invoices less the VAT on its bills.
-spec fn Simulation.net_vat(self, invoices: [Invoice]) -> [Euros] {
+spec fn Simulation.net_vat(self, receivables: [Receivable]) -> [Euros] {
   range_list(0, @calendar.month_count())
-    .map(month => @vat_charged(invoices, month) - @vat_deducted(@fixed_entries, month))
+    .map(month => @vat_charged(receivables, month) - @vat_deducted(@fixed_entries, month))
 }
 
 // What has gone out and what's still owed come to all the tax there is, apart from a VAT credit
 // that's left over.
-spec fn Simulation.taxes_add_up(self, ledger: Ledger, invoices: [Invoice]) -> Bool {
-  net_vat = @net_vat(invoices)
+spec fn Simulation.taxes_add_up(self, ledger: Ledger, receivables: [Receivable]) -> Bool {
+  net_vat = @net_vat(receivables)
   unused_credit = max(-vat_owed(net_vat), 0)
   fixed_taxes_add_up(ledger.entries, ledger.still_owed, @plan)
     and vat_paid(ledger.entries) + ledger.still_owed.vat == net_vat.sum() + unused_credit
@@ -90,41 +90,41 @@ pub fn Simulation.play(self, number: Int) -> Run uses nothing {
 
   // No bill, tax or month's pay is lost or doubled.
   claim pays_as_planned(result.ledger.entries, @plan, @calendar)
-  claim pays_vat(result.ledger.entries, @net_vat(result.invoices), @calendar, @plan.vat.due_day)
+  claim pays_vat(result.ledger.entries, @net_vat(result.receivables), @calendar, @plan.vat.due_day)
 
   // The taxes that are due after the end are still owed. A VAT credit that's left lowers nothing.
   claim owes_as_planned(result.ledger.still_owed, @plan, @calendar)
-  claim result.ledger.still_owed.vat == max(vat_owed(@net_vat(result.invoices)), 0)
+  claim result.ledger.still_owed.vat == max(vat_owed(@net_vat(result.receivables)), 0)
 
   // Every tax either goes out or is still owed: never both, and never neither.
-  claim @taxes_add_up(result.ledger, result.invoices)
+  claim @taxes_add_up(result.ledger, result.receivables)
 
   // Each contract is won at most once, and on its own terms.
   claim work.are_won_from(result.jobs, @plan.contracts, @calendar)
 
   // Each invoice, or each part of its promise, is paid at most once.
-  claim lists_open_once(result.invoices, @plan.invoices, @calendar)
-  claim pays_each_once(result.ledger.entries, result.invoices, @calendar.day_count())
-  claim receipts_match(result.ledger.entries, result.invoices)
+  claim lists_open_once(result.receivables, @plan.invoices, @calendar)
+  claim pays_each_once(result.ledger.entries, result.receivables, @calendar.day_count())
+  claim receipts_match(result.ledger.entries, result.receivables)
 
   // However its promise splits it, no open invoice brings in more than its total.
   claim every position, open in @plan.invoices {
-    brings_in_at_most(result.ledger.entries, result.invoices, position, open.total)
+    brings_in_at_most(result.ledger.entries, result.receivables, position, open.total)
   }
 
   // Work is billed only after it's done, and only once.
-  claim bills_only_work_done(result.invoices, result.jobs, result.diary)
-  claim bills_no_day_twice(result.invoices)
+  claim bills_only_work_done(result.receivables, result.jobs, result.diary)
+  claim bills_no_day_twice(result.receivables)
 
   // No work is left unbilled, unless it's at a fixed price and isn't finished.
-  claim bills_all_work_done(result.invoices, result.jobs, result.diary)
+  claim bills_all_work_done(result.receivables, result.jobs, result.diary)
 
   // A finished job's invoices add up to its fixed price. An interim is sent as soon as it may be,
   // and never bills ahead of the work.
-  claim keeps_fixed_prices(result.invoices, result.jobs, result.diary)
+  claim keeps_fixed_prices(result.receivables, result.jobs, result.diary)
 
   // Each invoice is for the price that was earned, and the VAT on that.
-  claim bills_on_clients_terms(result.invoices, result.jobs, @plan)
+  claim bills_on_clients_terms(result.receivables, result.jobs, @plan)
 
   // Only working days are sold, and only to a job that's under way.
   claim every day, sold in result.diary {
@@ -152,18 +152,23 @@ pub fn Simulation.play(self, number: Int) -> Run uses nothing {
   }
 
   diary = work.schedule(jobs, @working_days, @months, limit)
-  invoices = @draw_invoices(jobs, diary, edit rng)
-  ledger = @ledger_for(invoices)
+  receivables = @draw_receivables(jobs, diary, edit rng)
+  ledger = @ledger_for(receivables)
   prove every position, open in @plan.invoices {
-    brings_in_at_most(ledger.entries, invoices, position, open.total)
+    brings_in_at_most(ledger.entries, receivables, position, open.total)
   } by {
-    portions_limit_receipts(ledger.entries, invoices, position, open, @calendar)
+    portions_limit_receipts(ledger.entries, receivables, position, open, @calendar)
   }
 
-  Run { jobs, diary, invoices, ledger }
+  Run { jobs, diary, receivables, ledger }
 }
 
-fn Simulation.draw_invoices(self, jobs: [Job], diary: [Int?], edit rng: Rng) -> List<Invoice> {
+fn Simulation.draw_receivables(
+  self,
+  jobs: [Job],
+  diary: [Int?],
+  edit rng: Rng,
+) -> List<Receivable> {
   claim lists_open_once(result, @plan.invoices, @calendar)
   claim bills_only_work_done(result, jobs, diary) and bills_no_day_twice(result)
   claim bills_on_clients_terms(result, jobs, @plan) and keeps_fixed_prices(result, jobs, diary)
@@ -174,55 +179,55 @@ fn Simulation.draw_invoices(self, jobs: [Job], diary: [Int?], edit rng: Rng) -> 
   open + for_work
 }
 
-fn Simulation.ledger_for(self, invoices: [Invoice]) -> Ledger {
+fn Simulation.ledger_for(self, receivables: [Receivable]) -> Ledger {
   claim result.opening == @plan.cash and only_receipts_add_cash(result.entries)
-  claim pays_each_once(result.entries, invoices, @calendar.day_count())
-  claim receipts_match(result.entries, invoices)
-  claim receipts_add_up(result.entries, invoices, @calendar.day_count())
+  claim pays_each_once(result.entries, receivables, @calendar.day_count())
+  claim receipts_match(result.entries, receivables)
+  claim receipts_add_up(result.entries, receivables, @calendar.day_count())
   claim pays_as_planned(result.entries, @plan, @calendar)
-  claim pays_vat(result.entries, @net_vat(invoices), @calendar, @plan.vat.due_day)
+  claim pays_vat(result.entries, @net_vat(receivables), @calendar, @plan.vat.due_day)
   claim owes_as_planned(result.still_owed, @plan, @calendar)
-  claim result.still_owed.vat == max(vat_owed(@net_vat(invoices)), 0)
-  claim @taxes_add_up(result, invoices)
+  claim result.still_owed.vat == max(vat_owed(@net_vat(receivables)), 0)
+  claim @taxes_add_up(result, receivables)
 
-  vat = outgoings.vat_payments(@vat_items(invoices), @calendar, @plan.vat.due_day)
-  var entries = receipt_entries(invoices, @calendar.day_count())
+  vat = outgoings.vat_payments(@vat_items(receivables), @calendar, @plan.vat.due_day)
+  var entries = receipt_entries(receivables, @calendar.day_count())
   prove earlier_taxes_paid(entries) == 0 and untaxed_pays(entries) == 0 and vat_paid(entries) == 0
   prove vat_paid(@fixed_entries) == 0
   prove every position: Int {
-    received_for(@fixed_entries, invoices, position) == 0
-      and received_for(vat.entries, invoices, position) == 0
+    received_for(@fixed_entries, receivables, position) == 0
+      and received_for(vat.entries, receivables, position) == 0
   }
 
   prove earlier_taxes_paid(vat.entries) == 0 and untaxed_pays(vat.entries) == 0
   entries.extend(@fixed_entries)
   entries.extend(vat.entries)
-  prove pays_each_once(entries, invoices, @calendar.day_count())
-  prove receipts_add_up(entries, invoices, @calendar.day_count())
+  prove pays_each_once(entries, receivables, @calendar.day_count())
+  prove receipts_add_up(entries, receivables, @calendar.day_count())
   prove fixed_taxes_add_up(entries, @fixed_still_owed, @plan)
   prove vat_paid(entries) == vat_paid(vat.entries)
   Ledger(@plan.cash, entries, StillOwed { ..@fixed_still_owed, vat: vat.still_owed })
 }
 
 // The VAT in open invoices isn't here, since the owner lists it in taxes_owed.
-fn Simulation.vat_items(self, invoices: [Invoice]) -> List<VatItem> {
-  claim monthly_totals(result, @calendar) == @net_vat(invoices)
+fn Simulation.vat_items(self, receivables: [Receivable]) -> List<VatItem> {
+  claim monthly_totals(result, @calendar) == @net_vat(receivables)
 
   var items = List<VatItem>()
-  for at, invoice in invoices {
+  for at, receivable in receivables {
     invariant every month in 0..@calendar.month_count() {
-      month_total(items, @calendar, month) == @vat_charged(invoices[..at], month)
+      month_total(items, @calendar, month) == @vat_charged(receivables[..at], month)
     }
 
-    if invoice.origin is :work(_, charge) {
-      items.push(VatItem { day: charge.issued, amount: invoice.total - charge.net })
+    if receivable.origin is :work(_, charge) {
+      items.push(VatItem { day: charge.issued, amount: receivable.total - charge.net })
     }
   }
 
   for at, entry in @fixed_entries {
     invariant every month in 0..@calendar.month_count() {
       month_total(items, @calendar, month)
-        == @vat_charged(invoices, month) - @vat_deducted(@fixed_entries[..at], month)
+        == @vat_charged(receivables, month) - @vat_deducted(@fixed_entries[..at], month)
     }
 
     if entry.movement is :bill(bill, _) {

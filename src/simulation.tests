@@ -28,10 +28,10 @@ test "a run, worked out by hand" {
 }
 
 test "a run depends on its seed and its number" {
-  first = Simulation(example_plan(), 7).play(3).invoices
-  expect Simulation(example_plan(), 7).play(3).invoices == first
-  expect Simulation(example_plan(), 7).play(4).invoices != first
-  expect Simulation(example_plan(), 8).play(3).invoices != first
+  first = Simulation(example_plan(), 7).play(3).receivables
+  expect Simulation(example_plan(), 7).play(3).receivables == first
+  expect Simulation(example_plan(), 7).play(4).receivables != first
+  expect Simulation(example_plan(), 8).play(3).receivables != first
 }
 
 test "a promise changes no contract, no other invoice and nothing that goes out" (seed: Int) {
@@ -43,8 +43,8 @@ test "a promise changes no contract, no other invoice and nothing that goes out"
     changed.invoices[at].promise = any_promise(open.total, plan.start, edit rng)
     after = Simulation(changed, seed).play(1)
     expect after.jobs == before.jobs and after.diary == before.diary
-    expect after.invoices.filter(invoice => not invoice.is_portion_of(at))
-      == before.invoices.filter(invoice => not invoice.is_portion_of(at))
+    expect after.receivables.filter(each => not each.is_portion_of(at))
+      == before.receivables.filter(each => not each.is_portion_of(at))
     expect after.ledger.entries.filter(entry => not entry.is_receipt())
       == before.ledger.entries.filter(entry => not entry.is_receipt())
     expect after.ledger.still_owed == before.ledger.still_owed
@@ -67,7 +67,7 @@ test "two promises and another invoice are paid independently of each other" {
   simulation = Simulation(plan, 1)
   var outcomes = Map<List<Bool>, Int>()
   for run in 1..=4000 {
-    outcomes.increment(simulation.play(run).invoices.map(invoice => invoice.paid is none))
+    outcomes.increment(simulation.play(run).receivables.map(each => each.paid is none))
   }
 
   expect outcomes.size == 8 and outcomes.all((_, count) => is_near(count, 500))
@@ -95,7 +95,7 @@ test "an interim and its final are paid independently of each other" {
   simulation = Simulation(plan, 1)
   var outcomes = Map<List<Bool>, Int>()
   for run in 1..=4000 {
-    outcomes.increment(simulation.play(run).invoices.map(invoice => invoice.paid is none))
+    outcomes.increment(simulation.play(run).receivables.map(each => each.paid is none))
   }
 
   expect outcomes.size == 4 and outcomes.all((_, count) => is_near(count, 1000))

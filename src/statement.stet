@@ -1,7 +1,7 @@
 // Sets out one run in full, so that the owner can see why it went as it did and check its sums.
 import unicode
 import ./calendar { Day }
-import ./invoices { Invoice }
+import ./receivable { Receivable }
 import ./ledger { Movement }
 import ./money { Euros, show }
 import ./payroll { Payslip, payslip }
@@ -40,13 +40,13 @@ fn Statement.contracts(self) -> Text {
 
 fn Statement.invoices(self) -> Text {
   var rows: List<List<Text>> = [["Invoice", "Sent", "Due", "Paid", "Total"]]
-  for invoice in @run.invoices {
+  for receivable in @run.receivables {
     rows.push([
-      @invoice_name(invoice),
-      if invoice.origin is :work(_, charge) { @date_of(charge.issued) } else { "earlier" },
-      @due_date(invoice),
-      if invoice.paid is some(day) { @date_of(day) } else { "never" },
-      show(invoice.total),
+      @receivable_name(receivable),
+      if receivable.origin is :work(_, charge) { @date_of(charge.issued) } else { "earlier" },
+      @due_date(receivable),
+      if receivable.paid is some(day) { @date_of(day) } else { "never" },
+      show(receivable.total),
     ])
   }
 
@@ -87,12 +87,12 @@ fn Statement.account_row(self, day: Day, name: Str, amount: Str, balance: Euros)
 }
 
 fn Statement.entry_name(self, movement: Movement) -> Text {
-  if movement is :receipt(invoice, _) { return @invoice_name(@run.invoices[invoice]) }
+  if movement is :receipt(receivable, _) { return @receivable_name(@run.receivables[receivable]) }
   movement_name(@plan, movement)
 }
 
-fn Statement.invoice_name(self, invoice: Invoice) -> Text {
-  match invoice.origin {
+fn Statement.receivable_name(self, receivable: Receivable) -> Text {
+  match receivable.origin {
     :open(at, portion) => {
       name: Text = "{@plan.invoices[at].client}: invoice {@plan.invoices[at].number}"
       match portion {
@@ -113,11 +113,11 @@ fn Statement.invoice_name(self, invoice: Invoice) -> Text {
   }
 }
 
-fn Statement.due_date(self, invoice: Invoice) -> Text {
-  match invoice.origin {
+fn Statement.due_date(self, receivable: Receivable) -> Text {
+  match receivable.origin {
     :open(at, :part(part)) => "{@promised_parts(at)[part].date}"
     :open(at, :whole | :unpromised) => "{@plan.invoices[at].due}"
-    :work(_, _) => @date_of(invoice.due)
+    :work(_, _) => @date_of(receivable.due)
   }
 }
 

@@ -13,7 +13,7 @@ pub data WhatIf { invoice: Int, paid_now: Euros }
 // The balance once the first `count` entries have been posted, without anything from the invoice.
 spec fn WhatIf.other_cash(self, run: Run, count: Int, pay: Payslip) -> Euros {
   run.ledger.balance_after(count, pay)
-    - received_for(run.ledger.entries[..count], run.invoices, @invoice)
+    - received_for(run.ledger.entries[..count], run.receivables, @invoice)
 }
 
 spec fn WhatIf.balance_after(self, run: Run, count: Int, pay: Payslip) -> Euros {
@@ -37,7 +37,7 @@ pub fn WhatIf.falls_short(self, run: Run, pay: Payslip, floor: Euros) -> Bool {
     invariant every count in 0..at { @balance_after(run, count, pay) >= floor }
 
     if balance < floor { return true }
-    if not is_receipt_for(entry, run.invoices, @invoice) { other_cash += entry.change(pay) }
+    if not is_receipt_for(entry, run.receivables, @invoice) { other_cash += entry.change(pay) }
     balance = if is_first_day_outgoing(entry) { other_cash } else { other_cash + @paid_now }
   }
 
@@ -49,7 +49,7 @@ fn is_first_day_outgoing(entry: Entry) -> Bool { entry.day <= 0 and not entry.is
 // Being paid now is the best that can happen to an invoice, and never being paid is the worst.
 pub proof fn outcomes_bound_the_risk(run: Run, plan: Plan, pay: Payslip) {
   require every at, open in plan.invoices {
-    brings_in_at_most(run.ledger.entries, run.invoices, at, open.total)
+    brings_in_at_most(run.ledger.entries, run.receivables, at, open.total)
   }
 
   claim every at, open in plan.invoices {
@@ -66,7 +66,7 @@ pub proof fn outcomes_bound_the_risk(run: Run, plan: Plan, pay: Payslip) {
 // What the invoice has really brought in is never more than its total, and is still nothing while
 // the first day's outgoings are being posted.
 proof fn outcomes_bound_the_balances(run: Run, invoice: Int, total: Euros, pay: Payslip) {
-  require brings_in_at_most(run.ledger.entries, run.invoices, invoice, total)
+  require brings_in_at_most(run.ledger.entries, run.receivables, invoice, total)
   claim every count in 0..=run.ledger.entries.size {
     WhatIf { invoice, paid_now: 0 }.balance_after(run, count, pay)
       <= run.ledger.balance_after(count, pay)

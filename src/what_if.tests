@@ -1,4 +1,4 @@
-import ./invoices { Invoice }
+import ./receivable { Receivable }
 import ./ledger { Ledger, StillOwed }
 import ./receipts { receipt_entries }
 
@@ -6,14 +6,14 @@ const no_pay = Payslip { gross: 0, net: 0, taxes: 0 }
 
 // Cash opens at 100. Invoice 0 brings in 30 on day 0 and 20 on day 5, and invoice 1 brings in 7.
 fn run_with(bill_day: Int, bill: Euros, vat_owed: Euros = 0) -> Run {
-  invoices: List<Invoice> = [
-    Invoice { origin: :open(0, :part(0)), total: 30, due: 0, paid: 0 },
-    Invoice { origin: :open(0, :part(1)), total: 20, due: 5, paid: 5 },
-    Invoice { origin: :open(1, :whole), total: 7, due: 1, paid: 1 },
+  receivables: List<Receivable> = [
+    Receivable { origin: :open(0, :part(0)), total: 30, due: 0, paid: 0 },
+    Receivable { origin: :open(0, :part(1)), total: 20, due: 5, paid: 5 },
+    Receivable { origin: :open(1, :whole), total: 7, due: 1, paid: 1 },
   ]
-  entries = receipt_entries(invoices, 10) + [Entry { day: bill_day, movement: :bill(0, bill) }]
+  entries = receipt_entries(receivables, 10) + [Entry { day: bill_day, movement: :bill(0, bill) }]
   owed = StillOwed { earlier_taxes: 0, vat: vat_owed, has_payroll_taxes: false }
-  Run { jobs: [], diary: [], invoices, ledger: Ledger(100, entries, owed) }
+  Run { jobs: [], diary: [], receivables, ledger: Ledger(100, entries, owed) }
 }
 
 // Whether this is the highest floor that the run keeps, if invoice 0 brings in just `paid_now`.

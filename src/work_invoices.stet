@@ -5,54 +5,54 @@ import ./billing {
   keeps_fixed_price,
 }
 import ./calendar { Month }
-import ./invoices { Invoice }
+import ./receivable { Receivable }
 import ./lateness { draw_payment_day }
 import ./money { is_percent_of, percent_of }
 import ./plan { Client, Plan }
 import ./work { Job, days_sold }
 
-pub spec fn bills_only_work_done(invoices: [Invoice], jobs: [Job], diary: [Int?]) -> Bool {
-  every invoice in invoices {
-    if invoice.origin is :work(job, charge) {
+pub spec fn bills_only_work_done(receivables: [Receivable], jobs: [Job], diary: [Int?]) -> Bool {
+  every receivable in receivables {
+    if receivable.origin is :work(job, charge) {
       0 <= job < jobs.size
         and is_earned(charge, jobs[job], job, diary)
         and is_for_work_done(charge, job, diary)
-        and charge.issued <= (invoice.paid else charge.issued)
+        and charge.issued <= (receivable.paid else charge.issued)
     }
   }
 }
 
-pub spec fn bills_no_day_twice(invoices: [Invoice]) -> Bool {
-  every later in 0..invoices.size {
+pub spec fn bills_no_day_twice(receivables: [Receivable]) -> Bool {
+  every later in 0..receivables.size {
     every earlier in 0..later {
-      if invoices[earlier].origin is :work(job, first)
-          and invoices[later].origin is :work(other, second) {
+      if receivables[earlier].origin is :work(job, first)
+          and receivables[later].origin is :work(other, second) {
         job != other or first.issued < second.since
       }
     }
   }
 }
 
-pub spec fn bills_all_work_done(invoices: [Invoice], jobs: [Job], diary: [Int?]) -> Bool {
+pub spec fn bills_all_work_done(receivables: [Receivable], jobs: [Job], diary: [Int?]) -> Bool {
   every position, job in jobs {
-    are_billable_days(days_billed(invoices, position), job, days_sold(diary, position))
+    are_billable_days(days_billed(receivables, position), job, days_sold(diary, position))
   }
 }
 
-pub spec fn keeps_fixed_prices(invoices: [Invoice], jobs: [Job], diary: [Int?]) -> Bool {
+pub spec fn keeps_fixed_prices(receivables: [Receivable], jobs: [Job], diary: [Int?]) -> Bool {
   every position, job in jobs {
-    keeps_fixed_price(charges_of(invoices, position), job, position, diary)
+    keeps_fixed_price(charges_of(receivables, position), job, position, diary)
   }
 }
 
 // Each invoice for new work is on the terms of the client that its contract names.
-pub spec fn bills_on_clients_terms(invoices: [Invoice], jobs: [Job], plan: Plan) -> Bool {
-  every invoice in invoices {
-    if invoice.origin is :work(position, charge) {
+pub spec fn bills_on_clients_terms(receivables: [Receivable], jobs: [Job], plan: Plan) -> Bool {
+  every receivable in receivables {
+    if receivable.origin is :work(position, charge) {
       jobs.get(position) is some(job)
         and plan.contracts.get(job.contract) is some(contract)
         and plan.clients.first_where(each => each.name == contract.client) is some(client)
-        and is_on_terms_of(invoice, charge, client, plan)
+        and is_on_terms_of(receivable, charge, client, plan)
     }
   }
 }
@@ -63,13 +63,13 @@ pub fn draw_work_invoices(
   jobs: [Job],
   diary: [Int?],
   edit rng: Rng,
-) -> List<Invoice> {
+) -> List<Receivable> {
   claim every invoice in result { invoice.origin is :work(_, _) }
   claim bills_only_work_done(result, jobs, diary) and bills_no_day_twice(result)
   claim bills_on_clients_terms(result, jobs, plan) and keeps_fixed_prices(result, jobs, diary)
   claim if end_together(months, diary) { bills_all_work_done(result, jobs, diary) }
 
-  var invoices = List<Invoice>()
+  var invoices = List<Receivable>()
   for position, job in jobs {
     invariant every invoice in invoices { invoice.origin is :work(billed, _) and billed < position }
     invariant keeps_fixed_prices(invoices, jobs[..position], diary)
@@ -84,22 +84,27 @@ pub fn draw_work_invoices(
   invoices
 }
 
-pub spec fn days_billed(invoices: [Invoice], position: Int) -> Int {
-  invoices.sum(invoice => match invoice.origin {
+pub spec fn days_billed(receivables: [Receivable], position: Int) -> Int {
+  receivables.sum(receivable => match receivable.origin {
     :work(job, charge) if job == position => charge.days
     else => 0
   })
 }
 
-pub spec fn charges_of(invoices: [Invoice], position: Int) -> [Charge] {
-  invoices.filter_map(invoice => match invoice.origin {
+pub spec fn charges_of(receivables: [Receivable], position: Int) -> [Charge] {
+  receivables.filter_map(receivable => match receivable.origin {
     :work(job, charge) if job == position => some(charge)
     else => none
   })
 }
 
 // The total is the price and its VAT, at the client's own rate if it has one.
-pub spec fn is_on_terms_of(invoice: Invoice, charge: Charge, client: Client, plan: Plan) -> Bool {
+pub spec fn is_on_terms_of(
+  invoice: Receivable,
+  charge: Charge,
+  client: Client,
+  plan: Plan,
+) -> Bool {
   is_percent_of(invoice.total - charge.net, charge.net, client.vat_percent else plan.vat.percent)
     and invoice.due == charge.issued + client.terms_days
 }
@@ -110,7 +115,7 @@ fn draw_job_invoices(
   job: Int,
   charges: [Charge],
   edit rng: Rng,
-) -> List<Invoice> {
+) -> List<Receivable> {
   claim result.size == charges.size
   claim every at, invoice in result {
     invoice.origin == :work(job, charges[at])
@@ -126,12 +131,12 @@ fn draw_job_invoices(
     charges_of(result, other) == if other == job { charges } else { [] }
   }
 
-  var invoices = List<Invoice>()
+  var invoices = List<Receivable>()
   for charge in charges {
     vat = percent_of(charge.net, client.vat_percent else plan.vat.percent)
     due = charge.issued + client.terms_days
     paid = draw_payment_day(client, due, edit rng)
-    invoices.push(Invoice { origin: :work(job, charge), total: charge.net + vat, due, paid })
+    invoices.push(Receivable { origin: :work(job, charge), total: charge.net + vat, due, paid })
   }
 
   invoices
