@@ -1,12 +1,11 @@
 // Plays the forecast's runs to see when each open invoice is paid, and how much hangs on it.
-import parallel
 import ./calendar { Day }
 import ./counting { one_if }
-import ./forecast { RunCount, batch_count, first_run_of, short_run_count }
-import ./receivable { Receivable }
 import ./money { Euros }
 import ./payroll { Payslip, payslip }
 import ./plan { OpenInvoice, Plan }
+import ./receivable { Receivable }
+import ./runs { RunCount, Survey, played_run, short_run_count, tally_in_parallel }
 import ./simulation { Run, Simulation }
 import ./what_if { WhatIf, outcomes_bound_the_risk }
 
@@ -21,9 +20,6 @@ pub data InvoiceOutlook {
 
 // The invoice that's most worth a call comes first.
 pub data Chase { runs: RunCount, short_runs: Int, invoices: List<InvoiceOutlook> }
-
-// A claim can only count calls whose result is optional, as forecast's `played_ledger` explains.
-fn played_run(simulation: Simulation, number: Int) -> Run? { simulation.play(number) }
 
 // How many of the runs numbered from `first` up to `end` are short if the invoice brings in just
 // `paid_now`.
@@ -82,7 +78,7 @@ pub fn make_chase(simulation: Simulation, runs: RunCount) -> Chase uses nothing 
   }
 
   pay = payslip(simulation.plan.pay.gross, simulation.plan.payroll_taxes)
-  tally = count_in_parallel(simulation, runs, pay)
+  tally = tally_in_parallel(ChaseSurvey { simulation, pay }, runs)
   day_count = simulation.calendar.day_count()
   var invoices = List.filled_by(tally.invoices.size, at => InvoiceOutlook {
     invoice: at,
@@ -119,65 +115,32 @@ type InvoiceTally {
   short_if_never_paid: Int = 0,
 }
 
-fn ChaseTally.new(plan: Plan) -> ChaseTally {
-  ChaseTally { short_runs: 0, invoices: List.filled(plan.invoices.size, InvoiceTally {}) }
-}
+type ChaseSurvey { simulation: read Simulation, pay: Payslip }
 
-spec fn ChaseTally.counts_runs(
-  self,
-  simulation: Simulation,
-  first: Size,
-  end: Size,
-  pay: Payslip,
-) -> Bool {
-  @short_runs == short_run_count(simulation, first, end, pay)
-    and @invoices.size == simulation.plan.invoices.size
-    and every at, tally in @invoices {
-      total = simulation.plan.invoices[at].total
-      tally.short_if_paid_now == short_count_if(at, total, simulation, first, end, pay)
-        and tally.short_if_never_paid == short_count_if(at, 0, simulation, first, end, pay)
-        and tally.short_if_paid_now <= @short_runs <= tally.short_if_never_paid
-    }
-}
-
-fn count_in_parallel(simulation: Simulation, runs: RunCount, pay: Payslip) -> ChaseTally {
-  claim result.counts_runs(simulation, 1, runs + 1, pay)
-
-  batches = parallel.filled_by(batch_count, batch => {
-    count_runs(simulation, first_run_of(batch, runs), first_run_of(batch + 1, runs), pay)
-  })
-
-  var tally = ChaseTally(simulation.plan)
-  for batch, later in batches {
-    invariant tally.counts_runs(simulation, 1, first_run_of(batch, runs), pay)
-
-    prove later.counts_runs(
-      simulation,
-      first_run_of(batch, runs),
-      first_run_of(batch + 1, runs),
-      pay,
-    )
-    prove 1 <= first_run_of(batch, runs) <= first_run_of(batch + 1, runs)
-    tally.merge(later)
+ChaseSurvey is Survey {
+  spec fn has_counted(self, tally: ChaseTally, first: Size, end: Size) -> Bool {
+    tally.short_runs == short_run_count(@simulation, first, end, @pay)
+      and tally.invoices.size == @simulation.plan.invoices.size
+      and every at, invoice in tally.invoices {
+        total = @simulation.plan.invoices[at].total
+        invoice.short_if_paid_now == short_count_if(at, total, @simulation, first, end, @pay)
+          and invoice.short_if_never_paid == short_count_if(at, 0, @simulation, first, end, @pay)
+          and invoice.short_if_paid_now <= tally.short_runs <= invoice.short_if_never_paid
+      }
   }
 
-  tally
-}
-
-fn count_runs(simulation: Simulation, first: Size, end: Size, pay: Payslip) -> ChaseTally {
-  require first <= end
-  claim result.counts_runs(simulation, first, end, pay)
-
-  var tally = ChaseTally(simulation.plan)
-  for number in first..end {
-    invariant tally.counts_runs(simulation, first, number, pay)
-
-    run = simulation.play(number)
-    proof outcomes_bound_the_risk(run, simulation.plan, pay)
-    tally.add(run, simulation.plan, pay)
+  fn empty_tally(self) -> ChaseTally {
+    invoices = List.filled(@simulation.plan.invoices.size, InvoiceTally {})
+    ChaseTally { short_runs: 0, invoices }
   }
 
-  tally
+  fn add_run(self, edit tally: ChaseTally, number: RunCount) {
+    run = @simulation.play(number)
+    proof outcomes_bound_the_risk(run, @simulation.plan, @pay)
+    tally.add(run, @simulation.plan, @pay)
+  }
+
+  fn merge(self, edit tally: ChaseTally, later: ChaseTally) { tally.merge(later) }
 }
 
 fn ChaseTally.add(edit self, run: Run, plan: Plan, pay: Payslip) {

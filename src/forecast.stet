@@ -10,10 +10,8 @@ import ./pay_trials {
   PayTrial, allowed_short_runs, are_pays_asked_for, highest_sustainable, pays_to_test,
 }
 import ./payroll { Payslip, payslip }
+import ./runs { RunCount, Survey, played_run, short_run_count, tally_in_parallel }
 import ./simulation { Simulation }
-
-// Two balances are kept for each month of each run, so this is limited for memory's sake.
-pub type RunCount = Int where 1 <= it <= 1_000_000
 
 // The 5th, 50th and 95th percentiles. Each is a balance that some run really had.
 pub data Range { bad: Euros, median: Euros, good: Euros }
@@ -54,23 +52,11 @@ pub fn Forecast.riskiest_day(self, month: Month) -> Day? {
   if most == 0 { none } else { month.first_day + try counts.find(most) }
 }
 
-// A claim can only count calls whose result is optional. To a proof, this is none for a run that
-// doesn't finish, and then no forecast is made.
-fn played_ledger(simulation: Simulation, run: Int) -> Ledger? { simulation.play(run).ledger }
-
 // How many of the runs numbered from `first` up to `end` dip below the floor at this pay.
 spec fn dipping_run_count(simulation: Simulation, first: Size, end: Size, pay: Payslip) -> Int {
   range_list(first, end).count(
-    run => played_ledger(simulation, run) is some(ledger)
-      and ledger.dips_below(pay, simulation.plan.floor)
-  )
-}
-
-// How many of them are short in either way. A run that's short in both counts once.
-pub spec fn short_run_count(simulation: Simulation, first: Size, end: Size, pay: Payslip) -> Int {
-  range_list(first, end).count(
-    run => played_ledger(simulation, run) is some(ledger)
-      and ledger.is_short(pay, simulation.plan.floor)
+    number => played_run(simulation, number) is some(run)
+      and run.ledger.dips_below(pay, simulation.plan.floor)
   )
 }
 
@@ -85,11 +71,11 @@ spec fn is_risk_on(
 ) -> Bool {
   floor = simulation.plan.floor
   risk.dipping_runs == range_list(first, end).count(
-    run => played_ledger(simulation, run) is some(ledger) and ledger.dips_on(day, pay, floor)
+    number => played_run(simulation, number) is some(run) and run.ledger.dips_on(day, pay, floor)
   )
     and risk.first_dips == range_list(first, end).count(
-      run => played_ledger(simulation, run) is some(ledger)
-        and ledger.first_dips_on(day, pay, floor)
+      number => played_run(simulation, number) is some(run)
+        and run.ledger.first_dips_on(day, pay, floor)
     )
 }
 
@@ -130,7 +116,7 @@ pub fn make_forecast(simulation: Simulation, runs: RunCount) -> Forecast uses no
   plan = simulation.plan
   planned = payslip(plan.pay.gross, plan.payroll_taxes)
   tested = pays_to_test(plan.pay).map(gross => payslip(gross, plan.payroll_taxes))
-  tally = tally_in_parallel(simulation, runs, planned, tested)
+  tally = tally_in_parallel(ForecastSurvey { simulation, planned, tested }, runs)
 
   months = parallel.filled_by(simulation.months.size, month => MonthOutlook {
     lowest: range_of(tally.month_lows[month]),

@@ -4,10 +4,11 @@ import io
 import system
 import ./chase { make_chase }
 import ./chase_report
-import ./forecast { RunCount, make_forecast }
+import ./forecast { make_forecast }
 import ./money { Amount }
 import ./plan_file { InvalidPlan }
 import ./report
+import ./runs { RunCount }
 import ./simulation { Simulation }
 import ./statement
 

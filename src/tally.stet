@@ -1,4 +1,4 @@
-// Plays the runs on several threads, and counts what happens in them.
+// Counts what a forecast needs to know of each run.
 part of forecast
 
 // What's kept of the runs that have been played.
@@ -10,94 +10,37 @@ type Tally {
   worst: LowPoint? = none,
 }
 
-fn Tally.new(simulation: Simulation, pay_count: Size) -> Tally {
-  Tally {
-    short_runs_by_pay: List.filled(pay_count, 0),
-    days: List.filled(simulation.calendar.day_count(), DayRisk {}),
-    month_lows: List.filled(simulation.months.size, List<Euros>()),
-    month_closings: List.filled(simulation.months.size, List<Euros>()),
-  }
-}
+type ForecastSurvey { simulation: read Simulation, planned: Payslip, tested: [Payslip] }
 
-spec fn Tally.counts_runs(
-  self,
-  simulation: Simulation,
-  first: Size,
-  end: Size,
-  planned: Payslip,
-  tested: [Payslip],
-) -> Bool {
-  @days.size == simulation.calendar.day_count()
-    and (every day, risk in @days { is_risk_on(day, risk, simulation, first, end, planned) })
-    and runs_dipped(@days) == dipping_run_count(simulation, first, end, planned)
-    and @short_runs_by_pay.size == tested.size
-    and every at, pay in tested {
-      @short_runs_by_pay[at] == short_run_count(simulation, first, end, pay)
+ForecastSurvey is Survey {
+  spec fn has_counted(self, tally: Tally, first: Size, end: Size) -> Bool {
+    tally.days.size == @simulation.calendar.day_count()
+      and (every day, risk in tally.days {
+        is_risk_on(day, risk, @simulation, first, end, @planned)
+      })
+      and runs_dipped(tally.days) == dipping_run_count(@simulation, first, end, @planned)
+      and tally.short_runs_by_pay.size == @tested.size
+      and every at, pay in @tested {
+        tally.short_runs_by_pay[at] == short_run_count(@simulation, first, end, pay)
+      }
+  }
+
+  fn empty_tally(self) -> Tally {
+    Tally {
+      short_runs_by_pay: List.filled(@tested.size, 0),
+      days: List.filled(@simulation.calendar.day_count(), DayRisk {}),
+      month_lows: List.filled(@simulation.months.size, List<Euros>()),
+      month_closings: List.filled(@simulation.months.size, List<Euros>()),
     }
-}
-
-pub const batch_count = 16
-
-pub fn first_run_of(batch: Size, runs: RunCount) -> Size { 1 + runs * batch / batch_count }
-
-// This does what `parallel.fold` would, in a way that a proof can follow.
-fn tally_in_parallel(
-  simulation: Simulation,
-  runs: RunCount,
-  planned: Payslip,
-  tested: [Payslip],
-) -> Tally {
-  claim result.counts_runs(simulation, 1, runs + 1, planned, tested)
-
-  batches = parallel.filled_by(batch_count, batch => {
-    tally_runs(
-      simulation,
-      first_run_of(batch, runs),
-      first_run_of(batch + 1, runs),
-      planned,
-      tested,
-    )
-  })
-
-  var tally = Tally(simulation, tested.size)
-  for batch, later in take batches {
-    invariant tally.counts_runs(simulation, 1, first_run_of(batch, runs), planned, tested)
-
-    // Each batch takes up where the one before it ended, so no run is missed or counted twice.
-    prove later.counts_runs(
-      simulation,
-      first_run_of(batch, runs),
-      first_run_of(batch + 1, runs),
-      planned,
-      tested,
-    )
-    prove 1 <= first_run_of(batch, runs) <= first_run_of(batch + 1, runs)
-    tally.merge(later)
   }
 
-  tally
-}
-
-fn tally_runs(
-  simulation: Simulation,
-  first: Size,
-  end: Size,
-  planned: Payslip,
-  tested: [Payslip],
-) -> Tally {
-  require first <= end
-  claim result.counts_runs(simulation, first, end, planned, tested)
-
-  var tally = Tally(simulation, tested.size)
-  for run in first..end {
-    invariant tally.counts_runs(simulation, first, run, planned, tested)
-
-    ledger = simulation.play(run).ledger
-    tally.add_balances(simulation, run, ledger, planned)
-    tally.add_short_runs(ledger, tested, simulation.plan.floor)
+  fn add_run(self, edit tally: Tally, number: RunCount) {
+    ledger = @simulation.play(number).ledger
+    tally.add_balances(@simulation, number, ledger, @planned)
+    tally.add_short_runs(ledger, @tested, @simulation.plan.floor)
   }
 
-  tally
+  fn merge(self, edit tally: Tally, later: Tally) { tally.merge(later) }
 }
 
 fn Tally.add_short_runs(edit self, ledger: Ledger, tested: [Payslip], floor: Euros) {
