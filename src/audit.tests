@@ -3,12 +3,12 @@
 import time { Date }
 import ./chase { InvoiceOutlook, make_chase }
 import ./forecast { make_forecast }
-import ./receivable { Receivable }
 import ./money { Euros, Percent }
 import ./monthly_limit { MonthlyLimit }
 import ./payroll
 import ./plan { Bill, Plan, Promise }
 import ./random_plans { days_after, random_plan }
+import ./receivable { Receivable }
 import ./simulation { Run, Simulation }
 import ./work { InterimTerms, Job }
 

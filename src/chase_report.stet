@@ -3,8 +3,8 @@ import unicode
 import ./calendar { Calendar, Day }
 import ./chase { Chase }
 import ./money { show }
-import ./report { heading, percent_text }
 import ./simulation { Simulation }
+import ./wording { heading, percent_text }
 
 pub fn render(simulation: Simulation, chase: Chase) -> Text {
   risk = percent_text(chase.short_runs, chase.runs)

@@ -5,9 +5,9 @@ import system
 import ./chase { make_chase }
 import ./chase_report
 import ./forecast { make_forecast }
+import ./forecast_report
 import ./money { Amount }
 import ./plan_file { InvalidPlan }
-import ./report
 import ./runs { RunCount }
 import ./simulation { Simulation }
 import ./statement
@@ -49,7 +49,7 @@ fn output_of(command: Command) -> Text {
     :example => example_plan_text
     :forecast(file, options) => {
       simulation = load(file, options.seed, options.pay)
-      report.render(simulation, make_forecast(simulation, options.runs))
+      forecast_report.render(simulation, make_forecast(simulation, options.runs))
     }
     :chase(file, options) => {
       simulation = load(file, options.seed, options.pay)

@@ -1,10 +1,10 @@
 // Lists the plan's open invoices for one run, split by their promises, and draws when each is paid.
 import random { Rng }
 import ./calendar { Calendar }
-import ./receivable { Receivable, portions_of }
 import ./lateness { draw_payment_day }
 import ./plan { Client, OpenInvoice, Plan, Promise }
 import ./promises { draw_part_days, is_outcome_of }
+import ./receivable { Receivable, portions_of }
 
 // The plan's open invoices come first, in order and once each, whole or as a promise splits them.
 pub spec fn lists_open_once(

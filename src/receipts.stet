@@ -1,10 +1,10 @@
 // The money that a run's receivables bring in within the forecast.
 import ./calendar { Calendar }
-import ./receivable { Receivable, portions_of }
 import ./ledger { Entry }
 import ./money { Euros }
 import ./open_invoices { are_portions_of }
 import ./plan { OpenInvoice }
+import ./receivable { Receivable, portions_of }
 
 pub spec fn times_paid(entries: [Entry], position: Int) -> Int {
   entries.count(entry => entry.movement is :receipt(receivable, _) and receivable == position)

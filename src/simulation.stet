@@ -2,7 +2,6 @@
 import random { Rng }
 import ./calendar { Calendar, Month }
 import ./dues { owes_as_planned, pays_as_planned, pays_vat, vat_owed }
-import ./receivable { Receivable }
 import ./ledger { Entry, Ledger, StillOwed, is_outgoing }
 import ./money { Euros }
 import ./monthly_limit { MonthlyLimit }
@@ -13,6 +12,7 @@ import ./receipts {
   brings_in_at_most, pays_each_once, portions_limit_receipts, receipt_entries, receipts_add_up,
   receipts_match, received_for,
 }
+import ./receivable { Receivable }
 import ./tax_totals { earlier_taxes_paid, fixed_taxes_add_up, untaxed_pays, vat_paid }
 import ./work { Diary, Job }
 import ./work_invoices {

@@ -1,13 +1,13 @@
 // Sets out one run in full, so that the owner can see why it went as it did and check its sums.
 import unicode
 import ./calendar { Day }
-import ./receivable { Receivable }
 import ./ledger { Movement }
 import ./money { Euros, show }
 import ./payroll { Payslip, payslip }
 import ./plan { Part, Plan }
-import ./report { movement_name }
+import ./receivable { Receivable }
 import ./simulation { Run, Simulation }
+import ./wording { outgoing_name }
 
 type Statement { simulation: read Simulation, plan: read Plan, run: Run }
 
@@ -88,7 +88,7 @@ fn Statement.account_row(self, day: Day, name: Str, amount: Str, balance: Euros)
 
 fn Statement.entry_name(self, movement: Movement) -> Text {
   if movement is :receipt(receivable, _) { return @receivable_name(@run.receivables[receivable]) }
-  movement_name(@plan, movement)
+  outgoing_name(@plan, movement)
 }
 
 fn Statement.receivable_name(self, receivable: Receivable) -> Text {

@@ -1,6 +1,6 @@
-import ./receivable { Receivable }
 import ./ledger { Ledger, StillOwed }
 import ./receipts { receipt_entries }
+import ./receivable { Receivable }
 
 const no_pay = Payslip { gross: 0, net: 0, taxes: 0 }
 

@@ -5,10 +5,10 @@ import ./billing {
   keeps_fixed_price,
 }
 import ./calendar { Month }
-import ./receivable { Receivable }
 import ./lateness { draw_payment_day }
 import ./money { is_percent_of, percent_of }
 import ./plan { Client, Plan }
+import ./receivable { Receivable }
 import ./work { Job, days_sold }
 
 pub spec fn bills_only_work_done(receivables: [Receivable], jobs: [Job], diary: [Int?]) -> Bool {

@@ -1,6 +1,7 @@
 import random
 import time { Date }
 import ./forecast { DayRisk, LowPoint, MonthOutlook, Range, make_forecast }
+import ./ledger { Movement }
 import ./money { Euros, Percent }
 import ./pay_trials { PayTrial }
 import ./plan { Bill, TaxOwed }
@@ -12,13 +13,6 @@ const expected_varied_report: Str = embed "../test/varied.forecast"
 fn report_on(plan: Plan) -> Text {
   simulation = Simulation(plan, 1)
   render(simulation, make_forecast(simulation, 1))
-}
-
-test percent_text {
-  0, 10         => "0.00%"
-  1, 1_000_000  => "0.01%"
-  5001, 100_000 => "5.01%"
-  3, 3          => "100.00%"
 }
 
 test "a company that starts below its floor can sustain no pay" {

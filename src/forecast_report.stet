@@ -3,13 +3,13 @@ import unicode
 import ./calendar { Day }
 import ./forecast { Forecast }
 import ./lateness
-import ./ledger { Movement }
-import ./money { Amount, Hundredths, show }
+import ./money { Amount, show }
 import ./outgoings { earlier_pays_with_taxes_to_come }
 import ./pay_trials { allowed_short_runs }
 import ./payroll { payslip }
 import ./plan { OpenInvoice, Plan }
 import ./simulation { Simulation }
+import ./wording { heading, outgoing_name, percent_text }
 
 type Report { simulation: read Simulation, plan: read Plan, forecast: read Forecast, allowed: Int }
 
@@ -25,12 +25,6 @@ pub fn render(simulation: Simulation, forecast: Forecast) -> Text {
 // Without one, every pay has the same risk, so the trials say nothing about what she can take.
 fn Report.has_pay_day(self) -> Bool {
   @simulation.fixed_entries.any(entry => entry.movement is :net_pay)
-}
-
-pub fn heading(title: Str, simulation: Simulation, runs: Int) -> Text {
-  calendar = simulation.calendar
-  played = "{runs.with_noun("run", "runs")}, seed {simulation.seed}"
-  "{title} from {calendar.first_date()} to {calendar.last_date()}, in euros ({played})"
 }
 
 fn Report.summary(self) -> Text {
@@ -116,7 +110,7 @@ fn Report.risky_dates(self) -> Text {
 fn Report.due_on(self, day: Day) -> Text {
   var names = @simulation.fixed_entries
     .filter(entry => entry.day == day)
-    .map(entry => movement_name(@plan, entry.movement))
+    .map(entry => outgoing_name(@plan, entry.movement))
   for month in @simulation.months {
     if @simulation.calendar.day_in_month_after(month, @plan.vat.due_day) == day {
       names.push("VAT if owed")
@@ -124,17 +118,6 @@ fn Report.due_on(self, day: Day) -> Text {
   }
 
   if names.is_empty() { "Nothing (cash is short already)" } else { names.join(", ") }
-}
-
-pub fn movement_name(plan: Plan, movement: Movement) -> Text {
-  match movement {
-    :receipt(_, _) => "Payment"
-    :bill(bill, _) => plan.bills[bill].name
-    :earlier_tax(tax, _) => plan.taxes_owed[tax].name
-    :vat(_) => "VAT"
-    :net_pay => "Net pay"
-    :payroll_taxes => "Payroll taxes"
-  }
 }
 
 // Lists the planned pay, and the three on each side of the highest that's within the limit.
@@ -196,9 +179,3 @@ fn Report.gross_and_net(self, gross: Amount) -> Text {
 }
 
 fn Report.share(self, count: Int) -> Text { percent_text(count, @forecast.runs) }
-
-// This rounds up, so that a rare shortfall never reads as 0.00%, nor a risk over the limit as at
-// it.
-pub fn percent_text(count: Int, total: Int) -> Text {
-  "{Hundredths.units((count * 10_000).ceil_div(total))}%"
-}
