@@ -4,11 +4,11 @@ import ./calendar { Day }
 import ./forecast { Forecast }
 import ./lateness
 import ./money { Amount, show }
-import ./outgoings { earlier_pays_with_taxes_to_come }
 import ./pay_trials { allowed_short_runs }
 import ./payroll { payslip }
 import ./plan { OpenInvoice, Plan }
 import ./simulation { Simulation }
+import ./tax_reminder { pays_with_unlisted_taxes }
 import ./wording { heading, outgoing_name, percent_text }
 
 type Report { simulation: read Simulation, plan: read Plan, forecast: read Forecast, allowed: Int }
@@ -149,8 +149,7 @@ fn Report.pay_trials(self) -> Text {
 fn Report.omissions(self) -> Text {
   calendar = @simulation.calendar
   var text = "Not counted\n- Money that moves after {calendar.last_date()}, apart from the taxes still owed.\n"
-  for pay in earlier_pays_with_taxes_to_come(@plan) {
-    if @plan.taxes_owed.any(tax => tax.due == pay.taxes_due) { continue }
+  for pay in pays_with_unlisted_taxes(@plan) {
     reason = "nothing in taxes_owed is due on {pay.taxes_due}"
     text.add("- Payroll taxes on any pay of {pay.paid}: {reason}.\n")
   }

@@ -139,7 +139,9 @@ fn payslip_entries(plan: Plan, calendar: Calendar, month: Month) -> List<Entry> 
 
   pay_date = month.name.first_day().with_day(plan.pay.day)
   pay_day = calendar.day_of(pay_date)
-  if pay_day < 0 { return [] }  // That pay has left already, and its taxes are in taxes_owed.
+
+  // That pay has left already. Its taxes count only if they're in taxes_owed (see tax_reminder).
+  if pay_day < 0 { return [] }
 
   var entries: List<Entry> = [Entry { day: pay_day, movement: :net_pay }]
   if calendar.day_in_month_after(month, plan.payroll_taxes.due_day) is some(day) {
@@ -147,19 +149,6 @@ fn payslip_entries(plan: Plan, calendar: Calendar, month: Month) -> List<Entry> 
   }
 
   entries
-}
-
-pub data EarlierPay { paid: Date, taxes_due: Date }
-
-// The pay days before the start whose taxes are yet to fall due, earliest first. No run pays those
-// taxes unless they're in taxes_owed.
-pub fn earlier_pays_with_taxes_to_come(plan: Plan) -> List<EarlierPay> {
-  // Taxes are due in the month after their pay, so no month before the last can have any to come.
-  [-1, 0].filter_map(months => {
-    paid = (try plan.start.plus_months(months)).with_day(plan.pay.day)
-    taxes_due = (try paid.plus_months(1)).with_day(plan.payroll_taxes.due_day)
-    if paid < plan.start <= taxes_due { EarlierPay { paid, taxes_due } } else { none }
-  })
 }
 
 // A single debt that's overdue is paid on the first day.

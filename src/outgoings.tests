@@ -61,17 +61,6 @@ test "payroll taxes are still owed only on pay that's taken in the forecast" {
     == StillOwed { earlier_taxes: 0, vat: 0, has_payroll_taxes: true }
 }
 
-test "an earlier pay and its taxes both have dates in the years 0 to 9999" {
-  var plan = Plan { ..example_plan(), months: 1 }
-  plan.pay.day = 1
-  plan.start = date("0000-01-05")
-  expect earlier_pays_with_taxes_to_come(plan)
-    == [EarlierPay { paid: date("0000-01-01"), taxes_due: date("0000-02-10") }]
-  plan.start = date("9999-12-05")
-  expect earlier_pays_with_taxes_to_come(plan)
-    == [EarlierPay { paid: date("9999-11-01"), taxes_due: date("9999-12-10") }]
-}
-
 test "VAT is due in the next month, less any credit from earlier ones" {
   calendar = calendar_from("2027-01-01", 4)
   items = [
