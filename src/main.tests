@@ -1,7 +1,7 @@
 // These tests run the real main on a simulated machine.
 import json
 import server/scenarios { CommandResult, run_command, write_file }
-import ./money { Amount, Percent }
+import ./money { Percent }
 import ./plan { Bill, Contract, DaysOff, Interim, OpenInvoice, Part, Plan, Promise, TaxOwed, Wait }
 import ./samples { bill, certain_plan, certain_text, contract, date, example_plan, invoice, part }
 

@@ -3,8 +3,8 @@ import time { Date }
 import ./calendar { Calendar, Day, DayOfMonth, Month, month_number }
 import ./counting { one_if }
 import ./dues {
-  first_paid_month, is_bill_due, is_planned, is_settled_on, pays_as_planned, periods_until,
-  is_vat_due, owes_as_planned, pays_vat, vat_owed, has_last_pay, total_due_after,
+  is_bill_due, is_planned, is_settled_on, pays_as_planned, periods_until, is_vat_due,
+  owes_as_planned, pays_vat, vat_owed, has_last_pay, total_due_after,
 }
 import ./ledger { Entry, StillOwed, is_outgoing }
 import ./money { Euros }

@@ -1,5 +1,5 @@
 // Whether a run would be short if one open invoice were paid now, or never.
-import ./ledger { Entry, Ledger }
+import ./ledger { Entry }
 import ./money { Euros }
 import ./payroll { Payslip }
 import ./plan { Plan }
