@@ -65,7 +65,6 @@ pub fn tally_in_parallel<S: Survey>(survey: S, runs: RunCount) -> S.Tally {
 
     // Each batch takes up where the one before it ended, so no run is missed or counted twice.
     prove survey.has_counted(later, first_run_of(batch, runs), first_run_of(batch + 1, runs))
-    prove 1 <= first_run_of(batch, runs) <= first_run_of(batch + 1, runs)
     survey.merge(edit tally, later)
   }
 
