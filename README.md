@@ -1,13 +1,15 @@
 # runway
 
-Shows when a one-person Estonian company might run short of cash, what monthly pay it can sustain, and which clients to chase.
+`runway` shows when a one-person Estonian company might run short of cash, what monthly pay it can sustain, and which clients to chase.
 
 You enter your open invoices, your clients' past payment delays, possible contracts, bills, and your own tax rates and dates. `runway` plays the coming months 10,000 times from a seed. In each *run*, work is won, done in the days that you have, billed, and paid late or never.
 
-## Running it
+## Running a forecast
+
+Build the program, save its example plan, and forecast that:
 
     stet build -o tmp/runway
-    tmp/runway example > tmp/plan.jsonc    # its comments explain the fields: edit it
+    tmp/runway example > tmp/plan.jsonc
     tmp/runway forecast tmp/plan.jsonc
 
 The report begins:
@@ -22,16 +24,22 @@ The report begins:
 
 A run is *short* if its cash dips below the floor, or if its closing cash can't cover the *taxes still owed* and keep the floor. Those are the taxes due after the last day: the last month's payroll taxes and VAT, and any that you listed.
 
-The report goes on with each month's cash range, the risky dates and what's due on them, and the risk of nearby pays. It also names the worst run, which `replay` sets out entry by entry.
+The report goes on with each month's cash range, the risky dates and what's due on them, and the risk of nearby pays. It also names the worst run, which `replay` sets out entry by entry. These commands replay that run, and then try a lower pay on more runs from another seed:
 
     tmp/runway replay tmp/plan.jsonc --run 1213
     tmp/runway forecast tmp/plan.jsonc --pay 3000 --runs 50000 --seed 2
 
 Give `replay` the same `--seed` and `--pay` as the forecast. The exit code is 0 for a report, whatever its risk, 1 for a mistake in the plan, 2 for a bad option or an unreadable file, and 3 if the output couldn't be written.
 
-Every tested pay is tried on every run, so a small `test_step` is slow over many runs or months. A step of 1 can take minutes where 100 takes seconds.
+To forecast your own company, edit the saved plan, whose comments explain the fields. Its tax figures are only examples, so enter your own.
 
-The example's tax figures aren't advice. [NOTES.md](NOTES.md) lists what the simulation assumes.
+## Limits
+
+- **A client never does worse than its history.** A new invoice repeats one of its client's past outcomes, so a client who has always paid always pays, and never later than before. If a history is short, add a longer delay or a `never_paid` to see what that would cost.
+- **`chase` is slow with many hundreds of open invoices.** It takes about a second for 200, and about a minute for 2,000.
+- **A small `test_step` is slow over many runs or months,** since every tested pay is tried on every run. A step of 1 can take minutes where 100 takes seconds.
+
+[NOTES.md](NOTES.md) lists what else the simulation assumes.
 
 ## Starting in mid-month
 
@@ -51,9 +59,11 @@ A plan is refused if `done_this_month` is more than the month's calendar days be
 
 ## Whom to chase
 
+`chase` shows which open invoices are most worth a call:
+
     tmp/runway chase tmp/plan.jsonc
 
-`chase` has `forecast`'s options and exit codes, and plays the same runs:
+It has `forecast`'s options and exit codes, and plays the same runs. For the example, it prints this:
 
     Open invoices from 2027-01-11 to 2027-12-31, in euros (10,000 runs, seed 1)
 
@@ -107,38 +117,30 @@ Once you've sent the interim, remove it, take it off the price, and list it as a
 
 ## What's proved
 
-These hold for every plan and seed, whenever the command finishes. They share four limits:
-- They're about the figures. Reading those from your file and options, and printing them, is only tested.
-- Working out the net pay and the payroll taxes from your rates is only tested. Every balance and risk, and the advised pay, depends on that.
-- The odds are only tested: how often a contract is won or a promise is kept, and whether and when an invoice is paid, going by its client's history. A risk is a share of the runs that were played, so another seed can change it and the advice.
-- They begin on the plan's first day. Earlier work isn't billed, earlier pay and recurring bills count as paid, and tax on earlier pay or invoices counts only if you list it in `taxes_owed`.
+These rules hold for every plan and seed, whenever the command finishes. They're about the figures that the program works out, after it has read your plan and before it prints them. They take a month's net pay and payroll taxes as given, and begin on the plan's first day.
 
-A plan is always refused if it has:
-- **An offer whose time has passed:** a contract that's neither at 0% nor at 100%, and had to start before the plan does.
-- **A promise with a mistake** that's listed under [What clients promise](#what-clients-promise).
-- **An interim with a mistake** that's listed under [An interim invoice](#an-interim-invoice).
-- **A `done_this_month` with a mistake** that's listed under [Starting in mid-month](#starting-in-mid-month).
-
-That good plans are accepted, and that a refusal names the contract, the invoice or `work`, is only tested.
+When a plan is read:
+- **An offer whose time has passed is always refused.** That's a contract that's neither at 0% nor at 100%, and had to start before the plan does.
+- **A mistake in a promise, an interim or a `done_this_month` is always refused,** if it's one that the sections above list.
 
 In each run:
 - **Cash reconciles to the cent.** Each balance is the opening cash plus the run's entries so far, and money comes in only for an invoice.
 - **No bill, tax or month's pay is lost or doubled.** Each goes out once on each day of the forecast that it's due, and on no other, except that an overdue tax or one-off bill goes out on the first day. Bills and earlier taxes have your amounts, and VAT is that on the month's new invoices, less that on its bills and any credit.
 - **Every tax either goes out or is still owed at the end,** never both and never neither. That covers the taxes that you listed, the payroll taxes on each pay in the forecast, and the run's VAT. A VAT credit that's left over lowers nothing.
-- **Each invoice is paid at most once, and never brings in more than its total.** Without a promise, it's paid in full or not at all. Refusing an invoice number that you listed twice is only tested.
-- **Each part of a promise is paid at most once, in full, and never before the previous one** or after a miss. It comes between its date and `most_days_late` after, or with the previous part if that's later, and never before the start. At 100% none is missed, at 0% all are, and what isn't promised never comes. That a promise changes no run's contracts or other invoices is only tested.
-- **A promise's chance never rises as its days pass,** and 0% and 100% stay certain. It follows the formula above. Counting the days that have passed, and drawing by that chance, is only tested.
+- **Each invoice is paid at most once, and never brings in more than its total.** Without a promise, it's paid in full or not at all.
+- **Each part of a promise is paid at most once, in full, and never before the previous one** or after a miss. It comes between its date and `most_days_late` after, or with the previous part if that's later, and never before the start. At 100% none is missed, at 0% all are, and what isn't promised never comes.
+- **For any count of days that have passed, a promise's chance follows [its formula](#what-clients-promise).** It never rises with that count, and 0% and 100% stay certain.
 - **Each contract is won at most once,** with its own price, monthly limit, end date and interim, and a start and a size within its ranges. A start that has passed becomes the first day. One at 100% is always won, and one at 0% never is.
-- **Work is billed only after it's done, and just once.** An invoice for new work counts only days that were worked by its date, and its total is the price of that work plus the client's VAT. Apart from its interim, a fixed price waits for all its days, and no other work is left unbilled. That it's billed promptly, at the month's end or when a fixed price is finished, is only tested.
+- **Work is billed only after it's done, and just once.** An invoice for new work counts only days that were worked by its date, and its total is the price of that work plus the client's VAT. Apart from its interim, a fixed price waits for all its days, and no other work is left unbilled.
 - **Before VAT, a finished job's invoices add up to its fixed price,** to the cent. What's been billed is never more than the share of the job that's done, counting `days_done`, beyond half a cent of rounding.
-- **An interim is sent once, for its percent of the price,** as soon as its date has come and that share of the job's days is done. The share counts `days_done` both as done and as part of the job. It isn't sent if the job is finished by then, or the forecast ends first. That it changes neither which contracts are won nor which days are worked is only tested.
+- **An interim is sent once, for its percent of the price,** as soon as its date has come and that share of the job's days is done. The share counts `days_done` both as done and as part of the job. It isn't sent if the job is finished by then, or the forecast ends first.
 - **No day is sold to two clients,** since the diary has room for one contract a day. No day is sold that you don't work, and no month passes your limit on days or a contract's. The first month has what `done_this_month` leaves of a limit, or without that field, its share, rounded down.
-- **Contracts get their days in the order that you list them.** A contract misses a working day within its dates only if it has all the days that it needs, it's at its own monthly limit, an earlier-listed one has that day, or it and the earlier ones have used up your monthly limit. That it gets the earliest days is only tested.
+- **Contracts get their days in the order that you list them.** A contract misses a working day within its dates only if it has all the days that it needs, it's at its own monthly limit, an earlier-listed one has that day, or it and the earlier ones have used up your monthly limit.
 
 In a forecast:
 - **Any dip below the floor makes a run short,** even if cash recovers that same day, and cash that's exactly at the floor doesn't. The counts behind "Cash dips below the floor" and each day's risk are exactly the runs that dip.
 - **A run is also short if it closes below the floor once the taxes still owed are taken off.** The counts behind "Counting the taxes still owed" and each pay's risk are exactly the runs that are short in either way, each once.
-- **The advised pay is the highest tested one within your limit,** counting both ways to be short. The pays that your plan asks for are all tested, on every run, and no others are. That no pay is advised when the forecast has no pay day is only tested.
+- **The advised pay is the highest tested one within your limit,** counting both ways to be short. The pays that your plan asks for are all tested, on every run, and no others are.
 
 In `chase`:
 - **Its count of short runs is the forecast's,** and each open invoice has one row.
@@ -148,8 +150,15 @@ In `chase`:
 
 ## What's only tested
 
-Besides what's named above, these are only tested: the cash ranges and medians, the worst run, picking the risky dates and the date when the risk passes your limit, `chase`'s "Paid by" days, reading plans and options, all the printed text (with the hint to raise `test_up_to`, the reminder of earlier payroll taxes, and `replay`'s last line), the exit codes, and that a seed repeats.
+These have tests, but no proof:
+- **Reading your plan and options.** That includes accepting a good plan, refusing an unknown client or a name or invoice number that's listed twice, and which mistake a refusal names.
+- **Working out the net pay and the payroll taxes from your rates.** Every balance and risk depends on that, and so does the advised pay.
+- **The odds.** That's how often a contract is won or a promise is kept, how many of a promise's days have passed, and whether and when an invoice is paid, going by its client's history. A risk is a share of the runs that were played, so another seed can change it and the advice.
+- **What a seed keeps the same.** The same plan and seed give the same report. A promise changes no run's contracts or other invoices, and an interim changes neither which contracts are won nor which days are worked.
+- **That work is prompt.** A contract gets its earliest free days, and is billed at the month's end or on the day when a fixed price is finished.
+- **Summing up the runs.** That covers the cash ranges and medians, the worst run, picking the risky dates and the date when the risk passes your limit, and `chase`'s "Paid by" days.
+- **All the printed text, and the exit codes.** That includes the hint to raise `test_up_to`, the reminder of earlier payroll taxes, `replay`'s last line, and advising no pay when the forecast has no pay day.
 
-Runs of random plans are compared with a separate day-by-day model of the contracts won, the diary, invoices, promises, taxes, cash, advised pay and whom to chase, and forecasts with their runs played one at a time. The rest has examples that were worked out by hand, including one whole report whose runs are all alike and one whose runs differ.
+The tests compare runs of random plans with a separate day-by-day model of the contracts won, the diary, invoices, promises, taxes, cash, advised pay and whom to chase. They also compare forecasts with their runs played one at a time, and whole reports with examples, some of which were worked out by hand.
 
-Overflow and indexes are checked at run time.
+Overflow and indexes are checked as the program runs.
