@@ -65,5 +65,5 @@ These are the ones that neither SPEC.md nor README.md gives.
 - Unknown fields and fractions of a cent are refused. An invoice number, client or contract counts as listed twice even with other capitals or a stray space at its end.
 - A point in an amount is always a decimal point, so `1.200` means 1.20.
 - A promise, an interim and `done_this_month` are checked even at a chance of 0. `done_this_month` isn't compared with the contract's dates, with the working days or with any other `done_this_month`.
-- A refusal tells of one mistake, and says where it is. A mistake in the JSON or its fields comes first, then a name listed twice, an unknown client, an offer whose time has passed, an interim, a promise and `done_this_month`.
+- A refusal tells of one mistake, and says where it is. A mistake in the JSON or its fields comes first, then a name listed twice, an unknown client, an offer whose time has passed, an interim, a promise and `done_this_month`. Within a kind, the first one listed is named, and `work` comes before the contracts.
 - To keep sums exact and memory bounded, a plan is limited to amounts of a billion euros, spans of 36,500 days, 120 months and 10,000 pay steps, and a forecast to a million runs. A million runs of 120 months take about 3 GB.
